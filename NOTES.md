@@ -1,0 +1,14 @@
+# Notes
+
+## Open questions about the spec
+- Does "limits" mean the range of inputs or the amount of work? Both are taken: a call gives a lowest and a highest input, and may give a count of evaluations.
+- Is the tolerance on the result or on the input? It's taken to be on the result, as an absolute amount, since a tolerance on the input would let a jump count.
+- When should a search stop looking? A formula can meet its target between any two inputs, so a search with no answer uses all its evaluations before it gives a diagnosis. A caller that wants a quicker no asks for fewer.
+
+## Rules that must always hold
+1. An answer is an input that I evaluated for that search, and the result that I gave was within my tolerance. A jump across the target is never an answer.
+2. I'm never asked to evaluate an input outside my limits.
+3. I'm never asked for more evaluations than I allowed.
+4. A search that I start during an evaluation never waits for another search to end.
+5. Every search ends once, with an answer or a true diagnosis.
+6. A late or repeated result is never taken for the result of another evaluation.
