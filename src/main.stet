@@ -1,0 +1,28 @@
+// goal-seek --listen HOST:PORT
+//
+// Finds the input that gives a wanted result, by asking its caller to evaluate inputs. README.md
+// has the protocol.
+
+import cli
+import net
+import tasks
+import server/listener
+import ./talk
+
+data Options is cli.Cli {
+  listen: net.Address,  // where callers connect
+}
+
+// The exit code is 2 for a bad option, and 1 for any other failure.
+fn main() {
+  Options { listen: address } = cli.read<Options>("goal-seek")
+  has_listened = listener.serve(
+    address.host,
+    address.port,
+    talk.options,
+    port => Console.line("listening on {address.line_with_port(port)}"),
+    connection => talk.handle_connection(edit connection),
+    talk.send_goodbye,
+  )
+  if not has_listened { tasks.quit(1) }
+}

@@ -1,0 +1,64 @@
+// The lines that a caller and the server exchange. README.md describes them.
+import ./goal { Flaw, Terms }
+
+const max_name_size = 1024
+pub const max_line_size = 2048
+const default_tolerance = 0.000001
+const default_evaluations = 200
+
+pub type Request = seek(name: Text, terms: Terms)
+
+pub type Reply = accepted(name: Text) | invalid(name: Text, flaw: Flaw)
+
+// Returns none if the line isn't a request.
+pub fn parse_request(line: [u8]) -> Request? {
+  words = (try line.utf8()).words().list()
+  match words {
+    ["seek", name, ..] => :seek(try parse_name(name), try parse_terms(words[2..]))
+    else => none
+  }
+}
+
+fn parse_name(word: Str) -> Text? {
+  if word.size <= max_name_size and word.bytes.all(byte => byte is '!'..='~') { word } else { none }
+}
+
+fn parse_number(word: Str) -> F64? { word.to_float() else word.to_inf_or_nan() }
+
+// An unknown or repeated key is an error, so that a misspelled limit is never replaced by a
+// default.
+fn parse_terms(words: [Str]) -> Terms? {
+  var target: F64? = none, start: F64? = none, low: F64? = none, high: F64? = none
+  var tolerance = default_tolerance, evaluations = default_evaluations, keys = List<Str>()
+  for word in words {
+    (key, rest) = word.cut('=')
+    text = try rest
+    if keys.has(key) { return none }
+    keys.push(key)
+    match key {
+      "target" => target = try parse_number(text)
+      "start" => start = try parse_number(text)
+      "low" => low = try parse_number(text)
+      "high" => high = try parse_number(text)
+      "tolerance" => tolerance = try parse_number(text)
+      "evaluations" => evaluations = try text.to_int()
+      else => return none
+    }
+  }
+
+  Terms {
+    target: try target,
+    start: try start,
+    low: try low,
+    high: try high,
+    tolerance,
+    evaluations,
+  }
+}
+
+pub fn Reply.line(self) -> Text {
+  match self {
+    :accepted(name) => "accepted {name}\n"
+    :invalid(name, flaw) => "refused {name} {flaw.name}\n"
+  }
+}
