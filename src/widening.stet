@@ -1,0 +1,39 @@
+// Steps outward from the start, until both limits have been tried.
+import ./goal { Goal }
+import ./samples { Sample }
+
+// Returns the distance of the first step, which is also the best guess at the formula's scale.
+pub fn first_step(goal: Goal) -> F64 {
+  size = if goal.start == 0.0 { 1.0 } else { goal.start.abs() }
+  max(min(size / 10.0, goal.high / 16.0 - goal.low / 16.0), F64.smallest_normal())
+}
+
+// Returns an input beyond all the samples, or none if they reach both limits.
+pub fn next_input(goal: Goal, samples: [Sample]) -> F64? {
+  lowest = try samples.first()
+  highest = try samples.last()
+  can_fall = lowest.input > goal.low
+  can_rise = highest.input < goal.high
+  if can_rise and (not can_fall or prefers_to_rise(goal, lowest, highest)) {
+    input = goal.start + next_reach(goal, highest.input - goal.start)
+    if highest.input < input < goal.high { input } else { goal.high }
+  } else if can_fall {
+    input = goal.start - next_reach(goal, goal.start - lowest.input)
+    if goal.low < input < lowest.input { input } else { goal.low }
+  } else {
+    none
+  }
+}
+
+// Follows the end that's nearer the target. In a tie, the two sides take turns.
+fn prefers_to_rise(goal: Goal, lowest: Sample, highest: Sample) -> Bool {
+  if highest.miss(goal) != lowest.miss(goal) { return highest.miss(goal) < lowest.miss(goal) }
+  highest.input - goal.start <= goal.start - lowest.input
+}
+
+// The reach doubles at first, so that a nearby crossing is the one that's trapped. Then it grows
+// ever faster, and gets to any limit in about twenty steps where doubling could take two thousand.
+fn next_reach(goal: Goal, reach: F64) -> F64 {
+  step = first_step(goal)
+  if reach == 0.0 { step } else { reach * max(2.0, reach.sqrt() / step.sqrt()) }
+}
