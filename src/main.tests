@@ -1,4 +1,5 @@
 // These tests run the real main on a simulated network and clock.
+import tasks
 import server/scenarios { write_bytes }
 
 fn with_server(scenario: fn()) {
@@ -13,7 +14,7 @@ fn send(connection: Str, text: Str) -> Text {
 test "a call with impossible terms is refused, and the connection stays open" with scenarios {
   with_server(() => {
     expect send("a", "seek p target=0 start=5 low=0 high=1\n") == "refused p start_outside_limits\n"
-    expect send("a", "seek p target=0 start=1 low=0 high=1\n") == "accepted p\n"
+    expect send("a", "seek p target=0 start=1 low=0 high=1\n") == "try p 1 1\n"
   })
 }
 
@@ -22,5 +23,16 @@ test "a bad line closes the connection" with scenarios {
     reply = write_bytes("a", "hello\nseek p target=0 start=1 low=0 high=1\n", 1s)
     expect reply.bytes() == "bye bad_line\n"
     expect reply.is_closed()
+  })
+}
+
+test "callers that use the same name at the same time have their own searches" with scenarios {
+  with_server(() => {
+    endings = simulate(only: [], () => tasks.map_index(3, i => {
+      expect send("caller-{i}", "seek p target={i} start={i} low=0 high=9\n") == "try p 1 {i}\n"
+      send("caller-{i}", "value p 1 {i}\n")
+    }))
+
+    expect endings == List.filled_by(3, i => "found p input={i} value={i} evaluations=1\n")
   })
 }

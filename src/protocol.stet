@@ -1,20 +1,41 @@
 // The lines that a caller and the server exchange. README.md describes them.
 import ./goal { Flaw, Terms }
+import ./search { Answer }
 
 const max_name_size = 1024
 pub const max_line_size = 2048
 const default_tolerance = 0.000001
 const default_evaluations = 200
 
-pub type Request = seek(name: Text, terms: Terms)
+pub type Request =
+  | seek(name: Text, terms: Terms)
+  | result(name: Text, ticket: Int, value: F64?)
+  | cancel(name: Text)
 
-pub type Reply = accepted(name: Text) | invalid(name: Text, flaw: Flaw)
+pub type Reply =
+  | evaluate(name: Text, ticket: Int, input: F64)
+  | found(name: Text, answer: Answer)
+  | failed(name: Text, evaluations: Int)
+  | stopped(name: Text, cause: Cause, evaluations: Int)
+  | invalid(name: Text, flaw: Flaw)
+  | refused(name: Text, refusal: Refusal)
+  | ignored(name: Text)
+
+// Why a call with good terms didn't start a search.
+pub type Refusal = name_in_use | busy
+
+// Why a search ended while it was waiting for a result.
+pub type Cause = canceled
 
 // Returns none if the line isn't a request.
 pub fn parse_request(line: [u8]) -> Request? {
   words = (try line.utf8()).words().list()
   match words {
     ["seek", name, ..] => :seek(try parse_name(name), try parse_terms(words[2..]))
+    ["value", name, ticket, value] =>
+      :result(try parse_name(name), try ticket.to_int(), try parse_number(value))
+    ["error", name, ticket] => :result(try parse_name(name), try ticket.to_int(), none)
+    ["cancel", name] => :cancel(try parse_name(name))
     else => none
   }
 }
@@ -58,7 +79,13 @@ fn parse_terms(words: [Str]) -> Terms? {
 
 pub fn Reply.line(self) -> Text {
   match self {
-    :accepted(name) => "accepted {name}\n"
+    :evaluate(name, ticket, input) => "try {name} {ticket} {input}\n"
+    :found(name, Answer { input, value, evaluations }) =>
+      "found {name} input={input} value={value} evaluations={evaluations}\n"
+    :failed(name, evaluations) => "failed {name} not_found evaluations={evaluations}\n"
+    :stopped(name, cause, evaluations) => "failed {name} {cause.name} evaluations={evaluations}\n"
     :invalid(name, flaw) => "refused {name} {flaw.name}\n"
+    :refused(name, refusal) => "refused {name} {refusal.name}\n"
+    :ignored(name) => "ignored {name}\n"
   }
 }

@@ -28,3 +28,17 @@ test "a name is short, printable ASCII" {
   expect parse_request("seek {"n".repeat(1024)} {required}") is not none
   expect parse_request("seek {each("n".repeat(1025), "é", "a\u{1b}")} {required}") is none
 }
+
+test "a result is a number or an error" {
+  expect parse_request("value a 7 -1.5e3") == :result("a", 7, -1500.0)
+  expect parse_request("value a 7 Infinity") == :result("a", 7, F64.infinity())
+  expect parse_request("error a 7") == :result("a", 7, none)
+  expect parse_request(each("value a 7", "value a 7 1,5", "value a x 1", "error a", "cancel", ""))
+    is none
+}
+
+test "the caller reads exactly the input that the search chose" (bits: u64) {
+  input = F64.from_bits(bits)
+  if not input.is_finite() { return }
+  expect Reply.evaluate("a", 1, input).line().words().last()?.to_float() == input
+}

@@ -1,7 +1,8 @@
 // Handles one connection: it reads each line, and sends the replies.
 import net
 import server/listener
-import ./protocol { Reply }
+import ./protocol
+import ./session { Session }
 
 pub const options: listener.Options = listener.Options {
   files_per_connection: 0,
@@ -9,14 +10,14 @@ pub const options: listener.Options = listener.Options {
 }
 
 pub fn handle_connection(edit connection: listener.Connection) {
+  var session = Session()
   loop {
     connection.mark_idle()
     line = connection.read_line(protocol.max_line_size)
 
     // A bad line closes the connection, since the caller may be speaking some other protocol.
-    :seek(name, terms) = protocol.parse_request(line) else return connection.send("bye bad_line\n")
-    reply: Reply = if terms.flaw() is some(flaw) { :invalid(name, flaw) } else { :accepted(name) }
-    connection.send(reply.line())
+    request = protocol.parse_request(line) else return connection.send("bye bad_line\n")
+    connection.send(session.handle(request).line())
   }
 }
 
