@@ -63,3 +63,47 @@ test "a search stops at its count of evaluations" {
 test "equal limits leave one input to try" {
   expect run(Terms { ..usual, low: 1.0, high: 1.0 }, _ => 1.0).tried == [1.0]
 }
+
+// Expects an answer near `root`, in at most `budget` evaluations.
+fn expect_root(terms: Terms, root: F64, budget: Int, formula: fn(F64) -> F64) {
+  end = run(terms, formula).end
+  expect end is :found(answer) and answer.input.is_near(root, root.abs() * 1e-4)
+  expect end is :found(answer) and answer.evaluations <= budget
+}
+
+test "a straight line is solved as soon as it's trapped" {
+  expect_root(Terms { ..usual, start: 10.0 }, 16.5, 6, price => (price - 4.0) * 800.0 - 10_000.0)
+}
+
+test "smooth curves are solved in a few evaluations" {
+  expect_root(Terms { ..usual, target: 2.0 }, 1.41421, 12, x => x * x)
+  expect_root(usual, 0.739085, 12, x => x.cos() - x)
+  expect_root(Terms { ..usual, target: 1000.0 }, 6.90776, 20, x => x.exp())
+
+  // The interest rate at which a 30-year loan of 200,000 costs 1,200 a month.
+  loan = Terms { ..usual, target: 1200.0, start: 0.1, low: 0.001, high: 1.0 }
+  expect_root(
+    loan,
+    0.0600699,
+    12,
+    rate => 200_000.0 * rate / 12.0 / (1.0 - (1.0 + rate / 12.0).powi(-360)),
+  )
+}
+
+test "a root is found at any scale" {
+  root = each(1e-200, -1e-12, 1e12, -1e200, 1e307)
+  expect_root(unlimited, root, 100, x => (x / root - 1.0).clamp(-1e300, 1e300))
+}
+
+test "a steep rise isn't mistaken for a jump" {
+  expect_root(Terms { ..usual, tolerance: 1e-6 }, 3.3, 50, x => ((x - 3.3) * 1e8).tanh())
+}
+
+test "a jump across the target is never an answer" {
+  at = each(0.0, 1.0, 2.5, -1e5)
+  expect run(usual, x => if x < at { -1e-8 } else { 1e-8 }).end is :failed(_)
+}
+
+test "a search goes on past a jump, to a real crossing" {
+  expect_root(usual, 500.0, 100, x => if x < 1.05 { -1.0 } else { 1.0 - x / 500.0 })
+}
