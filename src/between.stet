@@ -14,6 +14,8 @@ pub fn nearest(low: F64, high: F64, guess: F64) -> F64? {
   if low < input < high { input } else { none }
 }
 
+pub fn middle(low: F64, high: F64) -> F64? { nearest(low, high, low / 2.0 + high / 2.0) }
+
 // Halves the range in orders of magnitude, and then in size. Repeating it gets down to neighboring
 // floats in under 80 steps, where plain halving takes over a thousand to get to zero.
 pub fn split(low: F64, high: F64, scale: F64) -> F64? {

@@ -1,31 +1,53 @@
 // Closes in on a crossing that has been trapped between two samples.
 import ./between
 import ./goal { Goal }
-import ./samples { Crossing, Sample }
+import ./samples { Crossing, Sample, best_gap, gap_after, wider }
 import ./widening
 
 // Returns an input inside the crossing, or none if it can't be narrowed any further.
 pub fn next_input(goal: Goal, samples: [Sample], crossing: Crossing) -> F64? {
-  if crossing.right > crossing.left + 1 { return none }
-  low = samples[crossing.left].input
-  high = samples[crossing.right].input
-  if estimate(goal, samples, crossing) is some(guess) { return between.nearest(low, high, guess) }
-  between.split(low, high, widening.first_step(goal))
+  if crossing.error_count() > 0 { return next_among_errors(goal, samples, crossing) }
+  gap = gap_after(samples, crossing.left)
+  guess = estimate(goal.target, samples, crossing)
+    else return between.split(gap.low, gap.high, widening.first_step(goal))
+  between.nearest(gap.low, gap.high, guess)
 }
 
-// Estimates where the formula meets the target, from the crossing's ends and the nearest sample
+// The errors may be scattered, or solid, or have an island among them, so three moves take turns:
+// aim through them, move one of the crossing's ends inward, and look in the widest gap. The aim
+// is a little off, because a formula may fail just where it meets the target.
+fn next_among_errors(goal: Goal, samples: [Sample], crossing: Crossing) -> F64? {
+  edge = try wider(gap_after(samples, crossing.left), gap_after(samples, crossing.right - 1))
+  inside = samples[crossing.left..crossing.right + 1]
+  probe = match samples.size % 5 {
+    0 => untried_near(inside, estimate(goal.target - goal.tolerance / 2.0, samples, crossing))
+    2 => untried_near(inside, estimate(goal.target + goal.tolerance / 2.0, samples, crossing))
+    4 => best_gap(inside, gap => gap.width())?.middle()
+    else => none
+  }
+
+  probe else between.split(edge.low, edge.high, widening.first_step(goal))
+}
+
+fn untried_near(samples: [Sample], guess: F64?) -> F64? {
+  input = try guess
+  gap = gap_after(samples, try samples[1..].find_where(sample => sample.input >= input))
+  between.nearest(gap.low, gap.high, input)
+}
+
+// Estimates where the formula meets the target, from the crossing's ends and the nearest value
 // outside it. Returns none unless those three look like part of a smooth curve.
-fn estimate(goal: Goal, samples: [Sample], crossing: Crossing) -> F64? {
+fn estimate(target: F64, samples: [Sample], crossing: Crossing) -> F64? {
   left = samples[crossing.left]
   right = samples[crossing.right]
-  before = samples.get(crossing.left - 1)
-  after = samples.get(crossing.right + 1)
+  before = samples[..crossing.left].last_where(sample => sample.value is not none)
+  after = samples[crossing.right + 1..].first_where(sample => sample.value is not none)
   room_before = if before is some(sample) { left.input - sample.input } else { F64.infinity() }
   room_after = if after is some(sample) { sample.input - right.input } else { F64.infinity() }
   if room_before < room_after {
-    interpolate(goal.target, left, right, try before)
+    interpolate(target, left, right, try before)
   } else {
-    interpolate(goal.target, right, left, try after)
+    interpolate(target, right, left, try after)
   }
 }
 

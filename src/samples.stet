@@ -1,4 +1,5 @@
 // What a search has learned about its formula. A list of samples is always in order of input.
+import ./between
 import ./goal { Goal }
 
 // One evaluation. It has no value if the formula gave an error.
@@ -16,8 +17,44 @@ pub fn Sample.side(self, goal: Goal) -> Side? {
   if (try @value) < goal.target { :under } else { :over }
 }
 
+// The untried inputs between two samples that are next to each other.
+pub data Gap { low: F64, high: F64 }
+
+pub fn gap_after(samples: [Sample], at: Int) -> Gap {
+  Gap { low: samples[at].input, high: samples[at + 1].input }
+}
+
+pub fn Gap.width(self) -> F64 { @high - @low }
+
+pub fn Gap.middle(self) -> F64? { between.middle(@low, @high) }
+
+pub fn Gap.is_empty(self) -> Bool { @middle() is none }
+
+// Returns the gap with the highest score, of those among the samples that aren't empty.
+pub fn best_gap(samples: [Sample], score: fn(Gap) -> F64) -> Gap? {
+  var best: Gap? = none, best_score = 0.0
+  for at in 0..samples.size - 1 {
+    gap = gap_after(samples, at)
+    gap_score = score(gap)
+    if (best is none or gap_score > best_score) and not gap.is_empty() {
+      best = gap
+      best_score = gap_score
+    }
+  }
+
+  best
+}
+
+// Returns the wider of two gaps, or none if both are empty.
+pub fn wider(a: Gap, b: Gap) -> Gap? {
+  if a.is_empty() and b.is_empty() { return none }
+  if b.is_empty() or (not a.is_empty() and a.width() >= b.width()) { a } else { b }
+}
+
 // The positions of two samples on opposite sides of the target, with at most errors between them.
 pub data Crossing { left: Int, right: Int }
+
+pub fn Crossing.error_count(self) -> Int { @right - @left - 1 }
 
 pub fn Crossing.miss(self, goal: Goal, samples: [Sample]) -> F64 {
   min(samples[@left].miss(goal), samples[@right].miss(goal))

@@ -107,3 +107,31 @@ test "a jump across the target is never an answer" {
 test "a search goes on past a jump, to a real crossing" {
   expect_root(usual, 500.0, 100, x => if x < 1.05 { -1.0 } else { 1.0 - x / 500.0 })
 }
+
+// In these tests, a NaN stands for any error of the formula's.
+const error = F64.nan()
+
+test "a search widens past a start that gives an error" {
+  expect_root(Terms { ..usual, start: -3.0, target: 5.0 }, 148.413, 40, x => x.ln())
+}
+
+test "an error at the very root is stepped around" {
+  expect_root(usual, 5.0, 15, x => if (x - 5.0).abs() < 1e-12 { error } else { x - 5.0 })
+}
+
+test "a root beside a stretch of errors is found" {
+  root = each(2.999, 8.001)
+  expect_root(usual, root, 60, x => if 3.0 <= x <= 8.0 { error } else { x.powi(3) - root.powi(3) })
+}
+
+test "a root on an island among errors is found" {
+  expect_root(usual, 7.0, 60, x => if 3.0 <= x <= 9.0 and (x - 7.0).abs() > 0.3 {
+    error
+  } else {
+    x.powi(3) - 343.0
+  })
+}
+
+test "an infinite result is an error, and not one side of a crossing" {
+  expect run(usual, x => if x < 2.0 { -1.0 } else { F64.infinity() }).tried.first_items(30).has(1e6)
+}
