@@ -26,6 +26,9 @@ pub fn gap_after(samples: [Sample], at: Int) -> Gap {
 
 pub fn Gap.width(self) -> F64 { @high - @low }
 
+// Returns whether the gap's ends agree to about four digits. Near zero, it goes by `scale`.
+pub fn Gap.is_narrow(self, scale: F64) -> Bool { @width() < max(@low.abs(), scale) / 4096.0 }
+
 pub fn Gap.middle(self) -> F64? { between.middle(@low, @high) }
 
 pub fn Gap.is_empty(self) -> Bool { @middle() is none }

@@ -1,3 +1,4 @@
+import random
 import ./goal { Terms }
 
 const usual = Terms {
@@ -134,4 +135,42 @@ test "a root on an island among errors is found" {
 
 test "an infinite result is an error, and not one side of a crossing" {
   expect run(usual, x => if x < 2.0 { -1.0 } else { F64.infinity() }).tried.first_items(30).has(1e6)
+}
+
+test "a curve that only touches the target is solved" {
+  expect_root(usual, 7.0, 40, x => (x - 7.0).powi(2))
+  expect_root(Terms { ..usual, tolerance: 1e-6 }, 7.0, 150, x => (x - 7.0).abs())
+}
+
+test "two crossings that widening stepped over are found" {
+  // There's a profit only at prices from 49 to 51.
+  end = run(usual, price => 1.0 - (price - 50.0).powi(2)).end
+  expect end is :found(answer) and (answer.input - 50.0).abs().is_near(1.0, 1e-6)
+  expect end is :found(answer) and answer.evaluations <= 40
+}
+
+test "a root just before the formula begins to fail is found" {
+  expect_root(Terms { ..usual, start: 10.0, target: 0.01 }, 3.0001, 120, x => (x - 3.0).sqrt())
+  expect_root(Terms { ..usual, start: 10.0, target: -20.0 }, 2.06115e-9, 80, x => x.ln())
+}
+
+test "a window with no slope to lead to it is found" {
+  expect_root(Terms { ..usual, low: 0.0, high: 100.0 }, 72.0, 100, x => if 70.0 < x < 75.0 {
+    x - 72.0
+  } else {
+    error
+  })
+
+  expect_root(unlimited, 6.0, 200, x => if 5.0 < x < 7.0 { x - 6.0 } else { error })
+}
+
+test "a formula that fails a third of the time is still solved" {
+  var rng = random.new(each(0..50))
+  expect_root(usual, 20.0, 150, x => if rng.below(3) == 0 { error } else { x.powi(3) - 8000.0 })
+}
+
+test "a search with no answer stops early only when no input is left" {
+  expect run(usual, x => x * x + 1.0).tried.size == 200
+  expect run(Terms { ..usual, low: 1.0, high: 1.0 + F64.epsilon() * 9.0 }, _ => 1.0).tried.size
+    == 10
 }

@@ -1,0 +1,72 @@
+// Looks between the samples for a crossing that widening stepped over.
+import ./between
+import ./goal { Goal }
+import ./samples { Gap, Sample, best_gap, gap_after, wider }
+import ./widening
+
+// Returns none only if every input between the first and the last sample has been tried.
+pub fn next_input(goal: Goal, samples: [Sample]) -> F64? {
+  // Every other turn follows a lead. The rest cover the range, in case the leads are all false.
+  turn = samples.size
+  if turn % 2 == 0 and follow_dip(goal, samples) is some(input) { return input }
+  best_gap(samples, gap => if turn % 4 < 2 { gap.width() } else { width_near_start(goal, gap) })
+    ?.middle()
+}
+
+// Returns a gap's width as a share of its distance from the start, with a bias toward near gaps.
+// Without this measure, wide limits would leave no tries for the inputs that the caller expects.
+fn width_near_start(goal: Goal, gap: Gap) -> F64 {
+  step = widening.first_step(goal)
+  distance = max(max(gap.high - goal.start, goal.start - gap.low), step)
+  if distance.is_finite() {
+    gap.width() / distance / (1.0 + distance.ln() - step.ln())
+  } else {
+    0.0
+  }
+}
+
+// A sample that's nearer the target than its neighbors, and the wider of the gaps beside it. The
+// formula may turn around there, or go on to meet the target just before it begins to fail.
+data Dip { at: Int, gap: Gap }
+
+fn dip_at(goal: Goal, samples: [Sample], at: Int) -> Dip? {
+  here = samples[at]
+  before = samples.get(at - 1) else Sample { input: here.input, value: none }
+  after = samples.get(at + 1) else Sample { input: here.input, value: none }
+  if here.miss(goal) >= before.miss(goal) or here.miss(goal) > after.miss(goal) { return none }
+  Dip {
+    at,
+    gap: try wider(
+      Gap { low: before.input, high: here.input },
+      Gap { low: here.input, high: after.input },
+    ),
+  }
+}
+
+// Every dip gets a rough look before the nearest one is followed all the way down.
+fn follow_dip(goal: Goal, samples: [Sample]) -> F64? {
+  var dips = List<Dip>()
+  for at in 0..samples.size {
+    if dip_at(goal, samples, at) is some(dip) { dips.push(dip) }
+  }
+
+  scale = widening.first_step(goal)
+  best = try dips.min_by(dip => (dip.gap.is_narrow(scale), samples[dip.at].miss(goal)))
+
+  // A parabola is quick on a smooth curve but can stall on others, so it gets half of the turns.
+  if samples.size % 4 == 0 and turning_point(goal, samples, best.at) is some(input) { return input }
+  between.split(best.gap.low, best.gap.high, scale)
+}
+
+// Returns where a parabola through a dip and its neighbors turns around, if that's a new input.
+fn turning_point(goal: Goal, samples: [Sample], at: Int) -> F64? {
+  before = try samples.get(at - 1)
+  here = samples[at]
+  after = try samples.get(at + 1)
+  left = here.input - before.input
+  right = after.input - here.input
+  fall = (before.miss(goal) - here.miss(goal)) / left
+  climb = (after.miss(goal) - here.miss(goal)) / right
+  input = here.input + (fall * right - climb * left) / (fall + climb) / 2.0
+  if before.input < input < after.input and input != here.input { input } else { none }
+}
