@@ -13,6 +13,25 @@ pub fn next_input(goal: Goal, samples: [Sample], crossing: Crossing) -> F64? {
   between.nearest(gap.low, gap.high, guess)
 }
 
+// Returns whether the crossing has been narrowed a long way, and now looks like a jump.
+pub fn looks_like_jump(goal: Goal, samples: [Sample], crossing: Crossing) -> Bool {
+  crossing.span(samples).is_narrow(widening.first_step(goal))
+    and estimate(goal.target, samples, crossing) is none
+}
+
+// Returns whether errors are spread all through the crossing, and reach almost to its ends.
+pub fn looks_blocked(samples: [Sample], crossing: Crossing) -> Bool {
+  width = crossing.span(samples).width()
+  for at in crossing.left..crossing.right {
+    is_edge = at == crossing.left or at == crossing.right - 1
+    if gap_after(samples, at).width() >= width / (if is_edge { 1024.0 } else { 8.0 }) {
+      return false
+    }
+  }
+
+  true
+}
+
 // The errors may be scattered, or solid, or have an island among them, so three moves take turns:
 // aim through them, move one of the crossing's ends inward, and look in the widest gap. The aim
 // is a little off, because a formula may fail just where it meets the target.

@@ -17,7 +17,7 @@ pub fn Sample.side(self, goal: Goal) -> Side? {
   if (try @value) < goal.target { :under } else { :over }
 }
 
-// The untried inputs between two samples that are next to each other.
+// The inputs strictly between two samples.
 pub data Gap { low: F64, high: F64 }
 
 pub fn gap_after(samples: [Sample], at: Int) -> Gap {
@@ -58,6 +58,10 @@ pub fn wider(a: Gap, b: Gap) -> Gap? {
 pub data Crossing { left: Int, right: Int }
 
 pub fn Crossing.error_count(self) -> Int { @right - @left - 1 }
+
+pub fn Crossing.span(self, samples: [Sample]) -> Gap {
+  Gap { low: samples[@left].input, high: samples[@right].input }
+}
 
 pub fn Crossing.miss(self, goal: Goal, samples: [Sample]) -> F64 {
   min(samples[@left].miss(goal), samples[@right].miss(goal))

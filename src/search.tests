@@ -97,7 +97,7 @@ test "a root is found at any scale" {
 }
 
 test "a steep rise isn't mistaken for a jump" {
-  expect_root(Terms { ..usual, tolerance: 1e-6 }, 3.3, 50, x => ((x - 3.3) * 1e8).tanh())
+  expect_root(Terms { ..usual, tolerance: 1e-6 }, 3.3, 60, x => ((x - 3.3) * 1e8).tanh())
 }
 
 test "a jump across the target is never an answer" {
@@ -106,7 +106,7 @@ test "a jump across the target is never an answer" {
 }
 
 test "a search goes on past a jump, to a real crossing" {
-  expect_root(usual, 500.0, 100, x => if x < 1.05 { -1.0 } else { 1.0 - x / 500.0 })
+  expect_root(usual, 500.0, 30, x => if x < 1.05 { -1.0 } else { 1.0 - x / 500.0 })
 }
 
 // In these tests, a NaN stands for any error of the formula's.
@@ -173,4 +173,52 @@ test "a search with no answer stops early only when no input is left" {
   expect run(usual, x => x * x + 1.0).tried.size == 200
   expect run(Terms { ..usual, low: 1.0, high: 1.0 + F64.epsilon() * 9.0 }, _ => 1.0).tried.size
     == 10
+}
+
+test "a search goes on past a pole" {
+  expect_root(Terms { ..usual, target: 0.1 }, 13.0, 60, x => 1.0 / (x - 3.0))
+  expect_root(Terms { ..usual, start: -1.0, target: 0.1 }, 10.0, 60, x => 1.0 / x)
+}
+
+test "a search goes on past a crossing that errors hide" {
+  expect_root(usual, 500.0, 80, x => if x < 2.0 {
+    -1.0
+  } else if x < 4.0 {
+    error
+  } else {
+    1.0 - x / 500.0
+  })
+}
+
+// The caller ignores the input, and gives these results over and over.
+test "the rules hold for any terms and any results" (
+  a: F64,
+  b: F64,
+  c: F64,
+  target: F64,
+  results: List<F64>,
+) {
+  [low, start, high] = [a, b, c].sorted_by(x => x.ordered_bits()) else return
+  terms = Terms { ..usual, target, start, low, high, evaluations: 120 }
+  if terms.flaw() is not none or results.is_empty() { return }
+  var count = 0
+  _ = run(terms, _ => {
+    count += 1
+    results[count % results.size]
+  })
+}
+
+test "the rules hold for noise of any size, within limits of any size" {
+  var rng = random.new(each(0..200))
+  for _ in 0..5 {
+    size = 10.0.powi(rng.below(617) - 308)
+    [low, start, high] =
+      List.filled_by(3, _ => (rng.float() * 2.0 - 1.0) * size).sorted_by(x => x) else return
+    noise = 10.0.powi(rng.below(617) - 308)
+    bias = rng.float()
+    terms = Terms { ..usual, start, low, high, tolerance: 0.0, evaluations: 100 }
+    tried =
+      run(terms, _ => if rng.below(4) == 0 { error } else { (rng.float() - bias) * noise }).tried
+    expect tried.size == 100
+  }
 }

@@ -7,9 +7,17 @@ import ./widening
 
 // Returns an input that hasn't been tried, or none if there's nothing left to try.
 pub fn next_input(goal: Goal, samples: [Sample]) -> F64? {
-  trapped = crossings(goal, samples).sorted_by(crossing => crossing.miss(goal, samples))
-  close_in(goal, samples, trapped)
+  // A blocked crossing is left to exploring, which follows the edges of errors.
+  trapped = crossings(goal, samples)
+    .filter(crossing => not closing.looks_blocked(samples, crossing))
+    .sorted_by(crossing => crossing.miss(goal, samples))
+
+  // It takes some 40 evaluations to tell a jump from a steep rise, so that waits for widening,
+  // which may trap a better crossing.
+  promising = trapped.filter(crossing => not closing.looks_like_jump(goal, samples, crossing))
+  close_in(goal, samples, promising)
     else widening.next_input(goal, samples)
+    else close_in(goal, samples, trapped)
     else exploring.next_input(goal, samples)
 }
 
