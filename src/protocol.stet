@@ -1,5 +1,7 @@
 // The lines that a caller and the server exchange. README.md describes them.
+import ./diagnosis { Diagnosis, Reason }
 import ./goal { Flaw, Terms }
+import ./samples { Gap, Sample }
 import ./search { Answer }
 
 const max_name_size = 1024
@@ -15,7 +17,7 @@ pub type Request =
 pub type Reply =
   | evaluate(name: Text, ticket: Int, input: F64)
   | found(name: Text, answer: Answer)
-  | failed(name: Text, evaluations: Int)
+  | failed(name: Text, diagnosis: Diagnosis)
   | stopped(name: Text, cause: Cause, evaluations: Int)
   | invalid(name: Text, flaw: Flaw)
   | refused(name: Text, refusal: Refusal)
@@ -82,10 +84,27 @@ pub fn Reply.line(self) -> Text {
     :evaluate(name, ticket, input) => "try {name} {ticket} {input}\n"
     :found(name, Answer { input, value, evaluations }) =>
       "found {name} input={input} value={value} evaluations={evaluations}\n"
-    :failed(name, evaluations) => "failed {name} not_found evaluations={evaluations}\n"
+    :failed(name, Diagnosis { reason, closest, evaluations }) =>
+      "failed {name} {reason_words(reason)}{closest_words(closest)} evaluations={evaluations}\n"
     :stopped(name, cause, evaluations) => "failed {name} {cause.name} evaluations={evaluations}\n"
     :invalid(name, flaw) => "refused {name} {flaw.name}\n"
     :refused(name, refusal) => "refused {name} {refusal.name}\n"
     :ignored(name) => "ignored {name}\n"
   }
+}
+
+fn reason_words(reason: Reason) -> Text {
+  match reason {
+    :jump(Gap { low, high }) => "jump from={low} to={high}"
+    :errors_at_crossing(Gap { low, high }) => "errors_at_crossing from={low} to={high}"
+    :still_closing(Gap { low, high }) => "still_closing from={low} to={high}"
+    :still_widening => "still_widening"
+    :no_crossing => "no_crossing"
+    :all_errors => "all_errors"
+  }
+}
+
+fn closest_words(closest: Sample?) -> Text {
+  some(Sample { input, value: some(value) }) = closest else return ""
+  " closest={input} value={value}"
 }

@@ -1,4 +1,5 @@
 // One search. Between evaluations it's only data, so it holds no worker while its caller computes.
+import ./diagnosis { Diagnosis, diagnose }
 import ./goal { Goal }
 import ./samples { Sample }
 import ./strategy
@@ -11,7 +12,7 @@ pub type Search {
 
 pub data Answer { input: F64, value: F64, evaluations: Int }
 
-pub type Step = continues(Search) | found(Answer) | failed(evaluations: Int)
+pub type Step = continues(Search) | found(Answer) | failed(Diagnosis)
 
 pub fn Search.new(goal: Goal) -> Search { Search { goal, input: goal.start, samples: [] } }
 
@@ -30,5 +31,5 @@ pub fn Search.advance(take self, reported: F64?) -> Step {
     return :continues(Search { goal, input: next, samples })
   }
 
-  :failed(evaluations)
+  :failed(diagnose(goal, samples))
 }

@@ -1,5 +1,7 @@
 import random
+import ./diagnosis { Reason }
 import ./goal { Terms }
+import ./samples { Gap }
 
 const usual = Terms {
   target: 0.0,
@@ -16,7 +18,7 @@ data Run { tried: List<F64>, end: Step }
 
 // Plays the caller, and checks the rules that hold for every search.
 fn run(terms: Terms, formula: fn(F64) -> F64) -> Run {
-  var search = Search(Goal(terms)), tried = List<F64>()
+  var search = Search(Goal(terms)), tried = List<F64>(), values = List<(F64, F64)>()
   loop {
     input = search.input
     expect terms.low <= input <= terms.high
@@ -25,15 +27,51 @@ fn run(terms: Terms, formula: fn(F64) -> F64) -> Run {
     expect tried.size <= terms.evaluations
 
     value = formula(input)
+    if value.is_finite() { values.push((input, value)) }
     step = search.advance(value)
     expect (step is :found(_)) == ((value - terms.target).abs() <= terms.tolerance)
     if step is :found(answer) {
       expect answer == Answer { input, value, evaluations: tried.size }
     }
 
+    if step is :failed(diagnosis) { expect_true(diagnosis, terms, tried, values) }
     :continues(next) = step else return Run { tried, end: step }
     search = next
   }
+}
+
+// Checks a diagnosis against the caller's own record, in the words of README.md.
+fn expect_true(diagnosis: Diagnosis, terms: Terms, tried: [F64], values: [(F64, F64)]) {
+  expect diagnosis.evaluations == tried.size
+  expect (diagnosis.reason is :all_errors) == values.is_empty()
+  expect (diagnosis.closest is none) == values.is_empty()
+  if diagnosis.closest is some(Sample { input, value: some(value) }) {
+    expect values.has((input, value))
+    expect values.all(((_, other)) => (other - terms.target).abs() >= (value - terms.target).abs())
+  }
+
+  under = values.filter(((_, value)) => value < terms.target).map(((input, _)) => input)
+  over = values.filter(((_, value)) => value > terms.target).map(((input, _)) => input)
+  match diagnosis.reason {
+    :jump(Gap { low, high })
+        | :errors_at_crossing(Gap { low, high })
+        | :still_closing(Gap { low, high }) => {
+      expect low < high
+      expect (under.has(low) and over.has(high)) or (over.has(low) and under.has(high))
+      expect not values.any(((input, _)) => low < input < high)
+      expect (diagnosis.reason is :jump(_)) == (low.nextafter(high) == high)
+      expect (diagnosis.reason is :errors_at_crossing(_)) == tried.any(input => low < input < high)
+    }
+    :no_crossing | :still_widening => {
+      expect under.is_empty() or over.is_empty()
+      expect (diagnosis.reason is :no_crossing) == (tried.has(terms.low) and tried.has(terms.high))
+    }
+    :all_errors => {}
+  }
+}
+
+fn reason(terms: Terms, formula: fn(F64) -> F64) -> Reason? {
+  if run(terms, formula).end is :failed(diagnosis) { diagnosis.reason } else { none }
 }
 
 test "a start that meets the target is the answer" {
@@ -100,9 +138,10 @@ test "a steep rise isn't mistaken for a jump" {
   expect_root(Terms { ..usual, tolerance: 1e-6 }, 3.3, 60, x => ((x - 3.3) * 1e8).tanh())
 }
 
-test "a jump across the target is never an answer" {
+test "a jump across the target is never an answer, and is located exactly" {
   at = each(0.0, 1.0, 2.5, -1e5)
-  expect run(usual, x => if x < at { -1e-8 } else { 1e-8 }).end is :failed(_)
+  expect reason(usual, x => if x < at { -1e-8 } else { 1e-8 })
+    == :jump(Gap { low: at.nextafter(-1e6), high: at })
 }
 
 test "a search goes on past a jump, to a real crossing" {
@@ -221,4 +260,29 @@ test "the rules hold for noise of any size, within limits of any size" {
       run(terms, _ => if rng.below(4) == 0 { error } else { (rng.float() - bias) * noise }).tried
     expect tried.size == 100
   }
+}
+
+test "rounding that steps over the target is a jump" {
+  expect reason(Terms { ..usual, target: 10.005 }, x => (x * 3.0).round_to(2)) is some(:jump(gap))
+    and gap.low.is_near(3.335, 1e-9)
+}
+
+test "a tolerance that no float can meet ends in a jump" {
+  expect reason(Terms { ..usual, target: 2.0, low: 0.0, tolerance: 0.0 }, x => x * x)
+    == :jump(Gap { low: 1.414213562373095, high: 1.4142135623730951 })
+}
+
+test "errors that hide a crossing are located" {
+  expect reason(usual, x => if 4.0 <= x <= 6.0 { error } else { x - 5.0 })
+      is some(:errors_at_crossing(gap))
+    and gap.low.is_near(4.0, 0.01)
+    and gap.high.is_near(6.0, 0.01)
+}
+
+test "the other diagnoses" {
+  expect reason(usual, x => x * x + 1.0) == :no_crossing
+  expect reason(usual, _ => error) == :all_errors
+  expect reason(Terms { ..usual, evaluations: 5 }, x => x - 1000.0) == :still_widening
+  expect reason(Terms { ..usual, evaluations: 8 }, x => x.powi(9) - 1000.0)
+    is some(:still_closing(_))
 }

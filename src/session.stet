@@ -37,7 +37,7 @@ fn Session.report(edit self, name: Str, ticket: Int, value: F64?) -> Reply {
   match take (take waiting.search).advance(value) {
     :continues(search) => @ask(name, search)
     :found(answer) => :found(name, answer)
-    :failed(evaluations) => :failed(name, evaluations)
+    :failed(diagnosis) => :failed(name, diagnosis)
   }
 }
 

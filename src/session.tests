@@ -12,7 +12,7 @@ test "searches are answered in any order" {
   expect session.say("seek b {terms} evaluations=2") == "try b 2 10\n"
   expect session.say("error b 2") == "try b 3 11\n"
   expect session.say("value a 1 5") == "found a input=10 value=5 evaluations=1\n"
-  expect session.say("value b 3 nan") == "failed b not_found evaluations=2\n"
+  expect session.say("value b 3 nan") == "failed b all_errors evaluations=2\n"
 }
 
 test "a name in use is refused, and its search goes on" {
@@ -44,4 +44,12 @@ test "a call over the quota is refused at once, until a search ends" {
   expect session.say("seek extra {terms}") == "refused extra busy\n"
   _ = session.say("cancel s7")
   expect session.say("seek extra {terms}") == "try extra 1001 10\n"
+}
+
+test "a diagnosis says where the crossing is, and what came closest" {
+  var session = Session()
+  _ = session.say("seek a {terms} evaluations=2")
+  _ = session.say("value a 1 4")
+  expect session.say("value a 2 7")
+    == "failed a still_closing from=10 to=11 closest=10 value=4 evaluations=2\n"
 }
