@@ -36,3 +36,24 @@ test "callers that use the same name at the same time have their own searches" w
     expect endings == List.filled_by(3, i => "found p input={i} value={i} evaluations=1\n")
   })
 }
+
+// Runs a search to its answer as a plain, blocking caller would, and returns the input it found.
+fn solve(connection: Str, name: Str, target: F64, formula: fn(F64) -> F64) -> F64 {
+  var line = send(connection, "seek {name} target={target} start=1 low=0 high=1000\n")
+  while line.words().list() is ["try", _, ticket, input] {
+    value = formula(input.to_float() else panic("not a number"))
+    line = send(connection, "value {name} {ticket} {value}\n")
+  }
+
+  ["found", _, input, ..] = line.words().list() else panic("no answer: {line}")
+  input.trim_prefix("input=").to_float() else panic("not a number")
+}
+
+// The outer formula is a square root, which is itself found by a search.
+test "an evaluation runs a search of its own, on the same connection or another" with scenarios {
+  (connection, name) = each(("a", "outer/inner"), ("a", "inner"), ("b", "inner"))
+  with_server(() => {
+    answer = solve("a", "outer", 3.0, x => solve(connection, name, x, root => root * root))
+    expect answer.is_near(9.0, 1e-4)
+  })
+}

@@ -24,10 +24,10 @@ pub type Reply =
   | ignored(name: Text)
 
 // Why a call with good terms didn't start a search.
-pub type Refusal = name_in_use | busy
+pub type Refusal = name_in_use | busy | no_parent | parent_busy | too_deep
 
 // Why a search ended while it was waiting for a result.
-pub type Cause = canceled
+pub type Cause = canceled | abandoned
 
 // Returns none if the line isn't a request.
 pub fn parse_request(line: [u8]) -> Request? {
@@ -43,7 +43,8 @@ pub fn parse_request(line: [u8]) -> Request? {
 }
 
 fn parse_name(word: Str) -> Text? {
-  if word.size <= max_name_size and word.bytes.all(byte => byte is '!'..='~') { word } else { none }
+  if word.size > max_name_size or not word.bytes.all(byte => byte is '!'..='~') { return none }
+  if word.split('/').any(part => part.is_empty()) { none } else { word }
 }
 
 fn parse_number(word: Str) -> F64? { word.to_float() else word.to_inf_or_nan() }
@@ -79,7 +80,9 @@ fn parse_terms(words: [Str]) -> Terms? {
   }
 }
 
-pub fn Reply.line(self) -> Text {
+pub fn lines(replies: [Reply]) -> Text { replies.map(reply => reply.line()).join("") }
+
+fn Reply.line(self) -> Text {
   match self {
     :evaluate(name, ticket, input) => "try {name} {ticket} {input}\n"
     :found(name, Answer { input, value, evaluations }) =>

@@ -24,9 +24,11 @@ test "a term that's missing, unknown, repeated or not a number is an error" {
   expect parse_request("seek a {required} {extra}") is none
 }
 
-test "a name is short, printable ASCII" {
+test "a name is short, printable ASCII, and has no empty part" {
   expect parse_request("seek {"n".repeat(1024)} {required}") is not none
-  expect parse_request("seek {each("n".repeat(1025), "é", "a\u{1b}")} {required}") is none
+  expect parse_request(
+    "seek {each("n".repeat(1025), "é", "/a", "a/", "a//b", "a\u{1b}")} {required}"
+  ) is none
 }
 
 test "a result is a number or an error" {

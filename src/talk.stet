@@ -17,7 +17,7 @@ pub fn handle_connection(edit connection: listener.Connection) {
 
     // A bad line closes the connection, since the caller may be speaking some other protocol.
     request = protocol.parse_request(line) else return connection.send("bye bad_line\n")
-    connection.send(session.handle(request).line())
+    connection.send(protocol.lines(session.handle(request)))
   }
 }
 
