@@ -1,6 +1,6 @@
 // These tests run the real main on a simulated network and clock.
 import tasks
-import server/scenarios { write_bytes }
+import server/scenarios { checkpoint, send_sigterm, wait, write_bytes }
 
 fn with_server(scenario: fn()) {
   scenarios.run(main, settings: ["--listen", "127.0.0.1:8090"], scenario)
@@ -55,5 +55,57 @@ test "an evaluation runs a search of its own, on the same connection or another"
   with_server(() => {
     answer = solve("a", "outer", 3.0, x => solve(connection, name, x, root => root * root))
     expect answer.is_near(9.0, 1e-4)
+  })
+}
+
+const terms = "target=0 start=1 low=0 high=9"
+
+fn open_nested_searches() {
+  expect send("a", "seek p {terms}\nseek p/q {terms}\n") == "try p 1 1\ntry p/q 2 1\n"
+}
+
+fn expect_closed_by(cause: Str, last_input: Str) {
+  reply = write_bytes("a", last_input, 1s)
+  expect reply.bytes().utf8_lossy()
+    == "failed p/q {cause} evaluations=0\nfailed p {cause} evaluations=0\nbye {cause}\n"
+  expect reply.is_closed()
+}
+
+test "a bad or overlong line ends each search with a diagnosis" with scenarios {
+  line = each("value p\n", "x".repeat(2049) + "\n")
+  with_server(() => {
+    open_nested_searches()
+    expect_closed_by("bad_line", line)
+  })
+}
+
+test "ten silent minutes end each search with a diagnosis, and a ping puts that off"
+    with scenarios {
+  with_server(() => {
+    open_nested_searches()
+    wait(9m)
+    expect send("a", "ping\n") == "pong\n"
+    wait(9m)
+    expect send("a", "") == ""
+    wait(1m)
+    expect_closed_by("timed_out", "")
+  })
+}
+
+test "a shutdown ends each search with a diagnosis, without waiting for the caller" with scenarios {
+  with_server(() => {
+    open_nested_searches()
+    since = checkpoint()
+    send_sigterm()
+    expect since.exit_codes() == [0]
+    expect checkpoint().at - since.at < 3000
+    expect_closed_by("shutdown", "")
+  })
+}
+
+test "a caller that sends a thousand long calls before it reads isn't blocked" with scenarios {
+  with_server(() => {
+    calls = List.filled_by(1000, i => "seek {i.zero_pad(1024)} {terms}\n")
+    expect send("a", calls.join("")).count("try ") == 1000
   })
 }

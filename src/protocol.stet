@@ -13,6 +13,7 @@ pub type Request =
   | seek(name: Text, terms: Terms)
   | result(name: Text, ticket: Int, value: F64?)
   | cancel(name: Text)
+  | ping
 
 pub type Reply =
   | evaluate(name: Text, ticket: Int, input: F64)
@@ -22,12 +23,13 @@ pub type Reply =
   | invalid(name: Text, flaw: Flaw)
   | refused(name: Text, refusal: Refusal)
   | ignored(name: Text)
+  | pong
 
 // Why a call with good terms didn't start a search.
 pub type Refusal = name_in_use | busy | no_parent | parent_busy | too_deep
 
 // Why a search ended while it was waiting for a result.
-pub type Cause = canceled | abandoned
+pub type Cause = canceled | abandoned | timed_out | shutdown | bad_line | disconnected | server_full
 
 // Returns none if the line isn't a request.
 pub fn parse_request(line: [u8]) -> Request? {
@@ -38,6 +40,7 @@ pub fn parse_request(line: [u8]) -> Request? {
       :result(try parse_name(name), try ticket.to_int(), try parse_number(value))
     ["error", name, ticket] => :result(try parse_name(name), try ticket.to_int(), none)
     ["cancel", name] => :cancel(try parse_name(name))
+    ["ping"] => :ping
     else => none
   }
 }
@@ -80,6 +83,8 @@ fn parse_terms(words: [Str]) -> Terms? {
   }
 }
 
+pub fn goodbye(cause: Cause) -> Text { "bye {cause.name}\n" }
+
 pub fn lines(replies: [Reply]) -> Text { replies.map(reply => reply.line()).join("") }
 
 fn Reply.line(self) -> Text {
@@ -93,6 +98,7 @@ fn Reply.line(self) -> Text {
     :invalid(name, flaw) => "refused {name} {flaw.name}\n"
     :refused(name, refusal) => "refused {name} {refusal.name}\n"
     :ignored(name) => "ignored {name}\n"
+    :pong => "pong\n"
   }
 }
 

@@ -37,7 +37,15 @@ pub fn Session.handle(edit self, request: Request) -> List<Reply> {
     :seek(name, terms) => [@seek(name, terms)]
     :result(name, ticket, value) => @report(name, ticket, value)
     :cancel(name) => @cancel(name)
+    :ping => [:pong]
   }
+}
+
+// Returns an ending for every search, for when the connection closes.
+pub fn Session.endings(self, cause: Cause) -> List<Reply> {
+  var replies = List<Reply>()
+  for _, stack in @stacks { replies.append(stop_all(stack, cause)) }
+  replies
 }
 
 fn Session.refusal(self, name: Str) -> Refusal? {

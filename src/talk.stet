@@ -1,30 +1,61 @@
 // Handles one connection: it reads each line, and sends the replies.
 import net
+import tasks
 import server/listener
-import ./protocol
-import ./session { Session }
+import ./protocol { Cause }
+import ./session { Session, max_stacks }
 
 pub const options: listener.Options = listener.Options {
-  files_per_connection: 0,
+  idle_timeout: 10m,  // An evaluation may recalculate a large workbook.
   shutdown_timeout: 4s,
+  files_per_connection: 0,
+  memory_per_connection: 256 << 10,
+  // enough for every quota at once
+  limits: tasks.Limits { cpu: :per_slice(10s), memory: 512 << 20 },
 }
+
+// A caller may send a request for each of its stacks before it reads any reply.
+const max_unread_input = max_stacks * protocol.max_line_size
 
 pub fn handle_connection(edit connection: listener.Connection) {
   var session = Session()
+  answer_requests(edit connection, edit session) catch reason {
+    if cause_of(reason) is some(cause) {
+      as_cleanup(() => send(edit connection, protocol.lines(session.endings(cause))))
+    }
+
+    fail reason
+  }
+
+  // A bad line closes the connection, since the caller may be speaking some other protocol.
+  send(edit connection, protocol.lines(session.endings(:bad_line)) + protocol.goodbye(:bad_line))
+}
+
+// Returns at the first line that isn't a request.
+fn answer_requests(edit connection: listener.Connection, edit session: Session) {
   loop {
     connection.mark_idle()
-    line = connection.read_line(protocol.max_line_size)
-
-    // A bad line closes the connection, since the caller may be speaking some other protocol.
-    request = protocol.parse_request(line) else return connection.send("bye bad_line\n")
-    connection.send(protocol.lines(session.handle(request)))
+    request = protocol.parse_request(connection.read_line(protocol.max_line_size)) else return
+    send(edit connection, protocol.lines(session.handle(request)))
   }
+}
+
+fn send(edit connection: listener.Connection, text: Str) {
+  connection.send_while_reading(text, max_unread_input)
+  connection.mark_idle()
+}
+
+// Returns what the caller is told, or none if nothing more can be sent.
+table cause_of(reason: listener.EndReason) -> Cause? {
+  :idle                   => :timed_out
+  :draining               => :shutdown
+  :too_long               => :bad_line
+  :closed                 => :disconnected
+  :full                   => :server_full
+  :aborted or :stopped(_) => none
 }
 
 // The listener calls this whenever a connection ends, unless handle_connection returned normally.
 pub fn send_goodbye(socket: net.Conn, reason: listener.EndReason) {
-  match reason {
-    :full => _ = Net.write(socket, "bye full\n")
-    :draining | :idle | :too_long | :stopped(_) | :closed | :aborted => {}
-  }
+  if cause_of(reason) is some(cause) { _ = Net.write(socket, protocol.goodbye(cause)) }
 }
