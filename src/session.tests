@@ -89,3 +89,85 @@ test "on a full connection, every search can still nest to the full depth" {
   expect session.say("seek s0{"/n".repeat(16)} {terms}").ends_with(" too_deep\n")
   expect session.say("seek extra {terms}") == "refused extra busy\n"
 }
+
+// With few names and results, random steps often meet.
+table Name | text: Str {
+  a        | "a"
+  b        | "b"
+  a_x      | "a/x"
+  a_y      | "a/y"
+  a_x_z    | "a/x/z"
+  b_x      | "b/x"
+}
+
+table Outcome | value: F64? {
+  under       | 4.0
+  over        | 6.0
+  near        | 5.25
+  error       | none
+}
+
+type Move = seek(Name) | answer(Name, Outcome) | answer_late(Name, u8) | cancel(Name)
+
+// All that a caller knows of one of its searches, from the lines that it has seen.
+data Asked { ticket: Int, input: F64, count: Int }
+
+test "a caller's own record agrees with every reply" (moves: List<Move>) {
+  call = Terms { target: 5.0, start: 10.0, low: 0.0, high: 11.5, tolerance: 0.25, evaluations: 4 }
+  var session = Session(), open = Map<Text, Asked>(), tickets = Set<Int>()
+  for move in moves {
+    request: Request = match move {
+      :seek(name) => :seek(name.text, call)
+      :answer(name, outcome) =>
+        :result(name.text, open.get(name.text)?.ticket else 0, outcome.value)
+      :answer_late(name, age) => :result(name.text, tickets.size - age % 4, 5.0)
+      :cancel(name) => :cancel(name.text)
+    }
+
+    replies = session.handle(request)
+    expect not replies.is_empty()
+    for reply in replies {
+      match reply {
+        :evaluate(name, ticket, input) => {
+          count = (open.get(name)?.count else 0) + 1
+          expect tickets.add(ticket) and 0.0 <= input <= 11.5 and count <= 4
+          open[name] = Asked { ticket, input, count }
+        }
+        :found(name, answer) => {
+          asked = open.swap_remove(name) else panic("{name} isn't open")
+          expect request == :result(name, asked.ticket, answer.value)
+          expect answer.input == asked.input and answer.evaluations == asked.count
+          expect 4.75 <= answer.value <= 5.25
+        }
+        :failed(name, _) => expect open.swap_remove(name)?.count == 4
+        :stopped(name, _, evaluations) => expect open.swap_remove(name)?.count == evaluations + 1
+        :ignored(name) => {
+          expect if request is :result(_, ticket, _) {
+            open.get(name)?.ticket != ticket
+          } else {
+            not open.has(name)
+          }
+        }
+        :refused(name, refusal) => {
+          parent = name.cut_last('/').0
+          expect match refusal {
+            :name_in_use => open.has(name)
+            :no_parent => not open.has(parent)
+            :parent_busy => open.any((other, _) => other.starts_with("{parent}/"))
+            :busy | :too_deep => false
+          }
+        }
+        :invalid(_, _) | :pong => panic("nothing asked for that")
+      }
+    }
+
+    expect open.all((name, _) => open.has(name.cut_last('/').0))
+  }
+
+  for reply in session.endings(:shutdown) {
+    :stopped(name, :shutdown, _) = reply else panic("not an ending")
+    expect open.swap_remove(name) is not none
+  }
+
+  expect open.is_empty()
+}
