@@ -1,0 +1,92 @@
+#!/usr/bin/env python3
+"""Runs the built server over real sockets, at the largest sizes that it allows."""
+import math
+import os
+import socket
+import subprocess
+from concurrent.futures import ThreadPoolExecutor
+
+PORT = int(os.environ["PORT"])
+
+
+class Caller:
+    def __init__(self):
+        self.socket = socket.create_connection(("127.0.0.1", PORT), timeout=60)
+        self.lines = self.socket.makefile("r")
+
+    def send(self, lines):
+        self.socket.sendall("".join(line + "\n" for line in lines).encode())
+
+    def read(self):
+        return self.lines.readline().split()
+
+    def ask_all(self, lines):
+        """Sends all the lines before it reads any reply."""
+        self.send(lines)
+        return [self.read() for _ in lines]
+
+    def seek(self, name, terms, formula):
+        [reply] = self.ask_all([f"seek {name} {terms}"])
+        while reply[0] == "try":
+            [reply] = self.ask_all([f"value {name} {reply[2]} {formula(float(reply[3]))!r}"])
+        assert reply[0] == "found", reply
+        fields = dict(word.split("=") for word in reply[2:])
+        return float(fields["input"])
+
+
+def many_callers_nest_at_once():
+    def fourth_power(n):
+        caller = Caller()
+        limits = "start=1 low=0 high=1e12"
+
+        def root(name, x):
+            return caller.seek(name, f"target={x!r} {limits} tolerance={1e-12 * (x + 1)!r}", lambda r: r * r)
+
+        answer = caller.seek("a", f"target={n} {limits}", lambda x: root("a/b", root("a/b", x)))
+        assert math.isclose(answer, n**4, rel_tol=1e-5), (n, answer)
+
+    with ThreadPoolExecutor(50) as pool:
+        list(pool.map(fourth_power, range(2, 52)))
+
+
+def longest_searches_fill_a_connection():
+    caller = Caller()
+    terms = "target=0 start=1 low=-1e308 high=1e308 evaluations=1000"
+    replies = caller.ask_all([f"seek s{i} {terms}" for i in range(1000)])
+    for _ in range(1000):
+        assert all(reply[0] == "try" and abs(float(reply[3])) <= 1e308 for reply in replies)
+        replies = caller.ask_all([f"value {name} {ticket} {2 + math.sin(float(x))!r}" for _, name, ticket, x in replies])
+    assert all(reply[2] == "no_crossing" and reply[-1] == "evaluations=1000" for reply in replies)
+
+
+def deepest_stacks_end_with_diagnoses():
+    caller = Caller()
+    terms = "target=0 start=1 low=0 high=2"
+    for depth in range(16):
+        replies = caller.ask_all([f"seek {i:0994}{'/n' * depth} {terms}" for i in range(1000)])
+        assert all(reply[0] == "try" for reply in replies)
+    assert caller.ask_all([f"seek extra {terms}"]) == [["refused", "extra", "busy"]]
+
+    caller.socket.shutdown(socket.SHUT_WR)
+    *endings, last = [line.split() for line in caller.lines]
+    assert len({ending[1] for ending in endings}) == len(endings) == 16000
+    assert all(ending[2] == "disconnected" for ending in endings) and last == ["bye", "disconnected"]
+
+
+def shutdown_gives_a_diagnosis(server):
+    caller = Caller()
+    caller.ask_all(["seek a target=0 start=1 low=0 high=2"])
+    server.terminate()
+    assert caller.lines.read() == "failed a shutdown evaluations=0\nbye shutdown\n"
+    assert server.wait(10) == 0
+
+
+server = subprocess.Popen([os.environ["PROGRAM"], "--listen", f"127.0.0.1:{PORT}"], stdout=subprocess.PIPE)
+try:
+    assert server.stdout.readline().startswith(b"listening on")
+    many_callers_nest_at_once()
+    longest_searches_fill_a_connection()
+    deepest_stacks_end_with_diagnoses()
+    shutdown_gives_a_diagnosis(server)
+finally:
+    server.kill()
