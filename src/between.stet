@@ -3,6 +3,8 @@
 
 // Returns the guess if it's inside, and otherwise the nearest number that is.
 pub fn nearest(low: F64, high: F64, guess: F64) -> F64? {
+  claim if result is some(x) { low < x < high }
+
   input = if low < guess < high {
     guess
   } else if guess >= high {
@@ -19,6 +21,8 @@ pub fn middle(low: F64, high: F64) -> F64? { nearest(low, high, low / 2.0 + high
 // Halves the range in orders of magnitude, and then in size. Repeating it gets down to neighboring
 // floats in under 80 steps, where plain halving takes over a thousand to get to zero.
 pub fn split(low: F64, high: F64, scale: F64) -> F64? {
+  claim if result is some(x) { low < x < high }
+
   guess = if low >= 0.0 {
     split_magnitudes(low.abs(), high, scale)
   } else if high <= 0.0 {

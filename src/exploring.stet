@@ -1,11 +1,14 @@
 // Looks between the samples for a crossing that widening stepped over.
 import ./between
 import ./goal { Goal }
-import ./samples { Gap, Sample, best_gap, gap_after, wider }
+import ./samples { Gap, Sample, are_within, best_gap, wider }
 import ./widening
 
 // Returns none only if every input between the first and the last sample has been tried.
 pub fn next_input(goal: Goal, samples: [Sample]) -> F64? {
+  proved require are_within(samples, goal)
+  claim if result is some(input) { goal.low <= input <= goal.high }
+
   // Every other turn follows a lead. The rest cover the range, in case the leads are all false.
   turn = samples.size
   if turn % 2 == 0 and follow_dip(goal, samples) is some(input) { return input }
@@ -30,6 +33,9 @@ fn width_near_start(goal: Goal, gap: Gap) -> F64 {
 data Dip { at: Int, gap: Gap }
 
 fn dip_at(goal: Goal, samples: [Sample], at: Int) -> Dip? {
+  proved require are_within(samples, goal)
+  claim if result is some(dip) { goal.low <= dip.gap.low and dip.gap.high <= goal.high }
+
   here = samples[at]
   before = samples.get(at - 1) else Sample { input: here.input, value: none }
   after = samples.get(at + 1) else Sample { input: here.input, value: none }
@@ -45,8 +51,13 @@ fn dip_at(goal: Goal, samples: [Sample], at: Int) -> Dip? {
 
 // Every dip gets a rough look before the nearest one is followed all the way down.
 fn follow_dip(goal: Goal, samples: [Sample]) -> F64? {
+  proved require are_within(samples, goal)
+  claim if result is some(input) { goal.low <= input <= goal.high }
+
   var dips = List<Dip>()
   for at in 0..samples.size {
+    invariant every dip in dips { goal.low <= dip.gap.low and dip.gap.high <= goal.high }
+
     if dip_at(goal, samples, at) is some(dip) { dips.push(dip) }
   }
 

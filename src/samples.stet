@@ -10,6 +10,10 @@ pub fn Sample.miss(self, goal: Goal) -> F64 {
   if @value is some(value) { (value - goal.target).abs() } else { F64.infinity() }
 }
 
+pub spec fn are_within(samples: [Sample], goal: Goal) -> Bool {
+  every sample in samples { goal.low <= sample.input <= goal.high }
+}
+
 pub type Side = under | over
 
 // Returns which side of the target the sample is on, or none for an error.
@@ -35,6 +39,10 @@ pub fn Gap.is_empty(self) -> Bool { @middle() is none }
 
 // Returns the gap with the highest score, of those among the samples that aren't empty.
 pub fn best_gap(samples: [Sample], score: fn(Gap) -> F64) -> Gap? {
+  claim if result is some(gap) {
+    any at in 0..samples.size - 1 { identical(gap, gap_after(samples, at)) }
+  }
+
   var best: Gap? = none, best_score = 0.0
   for at in 0..samples.size - 1 {
     gap = gap_after(samples, at)

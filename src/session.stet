@@ -5,7 +5,7 @@
 // searches need, and none of them could finish.
 import ./goal { Goal, Terms }
 import ./protocol { Cause, Refusal, Reply, Request }
-import ./search { Search }
+import ./search { Answer, Search }
 
 pub const max_stacks = 1000
 pub const max_depth = 16
@@ -17,6 +17,10 @@ pub type Session {
   stacks: Map<Text, List<Waiting>> = Map(),  // by the outermost name, with that search first
   last_ticket: Int = 0,  // Tickets aren't reused, so a late result can't reach a later search.
 }
+  // No open evaluation has a ticket that's yet to be given out.
+  claim every _, stack in @stacks {
+    every waiting in stack { waiting.ticket <= @last_ticket }
+  }
 
 pub fn Session.new() -> Session { Session {} }
 
@@ -32,7 +36,55 @@ fn Session.stack(self, name: Str) -> [Waiting] { @stacks.get(outermost_name(name
 
 fn Session.depth_of(self, name: Str) -> Int? { @stack(name).find_where(each => each.name == name) }
 
-pub fn Session.handle(edit self, request: Request) -> List<Reply> {
+// Whether this reply is an answer that the request earned: the request gives the result for the
+// very input that was asked for under its ticket, and that result is within the tolerance.
+spec fn Session.has_earned(self, request: Request, name: Str, answer: Answer) -> Bool {
+  request is :result(given_name, ticket, some(value))
+    and given_name == name
+    and answer.value == value
+    and any waiting in @stack(name) {
+      waiting.name == name
+        and waiting.ticket == ticket
+        and answer.input == waiting.search.input
+        and (value - waiting.search.goal.target).abs() <= waiting.search.goal.tolerance
+    }
+}
+
+// Whether the name is free, and its parent is the innermost search of a stack that has room.
+spec fn Session.can_nest(self, name: Str) -> Bool {
+  stack = @stack(name)
+  stack.last() is some(top)
+    and parent_name(name) == top.name
+    and stack.size < 16
+    and every waiting in stack { waiting.name != name }
+}
+
+spec fn Session.is_waiting_for(self, name: Str, ticket: Int, input: F64) -> Bool {
+  @stack(name).last() is some(top)
+    and top.name == name
+    and top.ticket == ticket
+    and top.search.input == input
+}
+
+pub fn Session.handle(edit self, request: Request) -> List<Reply> uses nothing {
+  claim result.size > 0
+  claim every reply in result {
+    if reply is :found(name, answer) { (old self).has_earned(request, name, answer) }
+  }
+
+  // Each input that's sent out is an open search's, and has a new ticket.
+  claim @last_ticket >= old @last_ticket
+  claim every reply in result {
+    if reply is :evaluate(name, ticket, input) {
+      ticket > old @last_ticket and @is_waiting_for(name, ticket, input)
+    }
+  }
+
+  // A nested search starts at once, however many other searches are open.
+  claim if request is :seek(name, terms) and terms.flaw() is none and (old self).can_nest(name) {
+    result[0] is :evaluate(_, _, _)
+  }
+
   match request {
     :seek(name, terms) => [@seek(name, terms)]
     :result(name, ticket, value) => @report(name, ticket, value)

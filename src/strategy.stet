@@ -2,11 +2,14 @@
 import ./closing
 import ./exploring
 import ./goal { Goal }
-import ./samples { Crossing, Sample, crossings }
+import ./samples { Crossing, Sample, are_within, crossings }
 import ./widening
 
 // Returns an input that hasn't been tried, or none if there's nothing left to try.
 pub fn next_input(goal: Goal, samples: [Sample]) -> F64? {
+  proved require are_within(samples, goal)
+  claim if result is some(input) { goal.low <= input <= goal.high }
+
   // A blocked crossing is left to exploring, which follows the edges of errors.
   trapped = crossings(goal, samples)
     .filter(crossing => not closing.looks_blocked(samples, crossing))
@@ -23,6 +26,9 @@ pub fn next_input(goal: Goal, samples: [Sample]) -> F64? {
 
 // Narrows the first of the crossings that still can be.
 fn close_in(goal: Goal, samples: [Sample], trapped: [Crossing]) -> F64? {
+  proved require are_within(samples, goal)
+  claim if result is some(input) { goal.low <= input <= goal.high }
+
   for crossing in trapped {
     if closing.next_input(goal, samples, crossing) is some(input) { return input }
   }
