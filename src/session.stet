@@ -59,11 +59,19 @@ spec fn Session.can_nest(self, name: Str) -> Bool {
     and every waiting in stack { waiting.name != name }
 }
 
-spec fn Session.is_waiting_for(self, name: Str, ticket: Int, input: F64) -> Bool {
-  @stack(name).last() is some(top)
-    and top.name == name
-    and top.ticket == ticket
-    and top.search.input == input
+// Whether this is the search that the request starts, or the one it answers, one evaluation on.
+spec fn Session.leads_to(self, request: Request, next: Waiting) -> Bool {
+  match request {
+    :seek(name, terms) =>
+      name == next.name and identical(next.search.goal, terms) and next.search.samples.size == 0
+    :result(name, ticket, _) => name == next.name and any waiting in @stack(name) {
+      waiting.name == name
+        and waiting.ticket == ticket
+        and identical(next.search.goal, waiting.search.goal)
+        and next.search.samples.size == waiting.search.samples.size + 1
+    }
+    :cancel(_) | :ping => false
+  }
 }
 
 pub fn Session.handle(edit self, request: Request) -> List<Reply> uses nothing {
@@ -72,12 +80,34 @@ pub fn Session.handle(edit self, request: Request) -> List<Reply> uses nothing {
     if reply is :found(name, answer) { (old self).has_earned(request, name, answer) }
   }
 
-  // Each input that's sent out is an open search's, and has a new ticket.
+  // An input is sent out only with a new ticket, and only by the search that the request moved on.
   claim @last_ticket >= old @last_ticket
   claim every reply in result {
     if reply is :evaluate(name, ticket, input) {
-      ticket > old @last_ticket and @is_waiting_for(name, ticket, input)
+      ticket > old @last_ticket
+        and @stack(name).last() is some(top)
+        and top.name == name
+        and top.ticket == ticket
+        and top.search.input == input
+        and (old self).leads_to(request, top)
     }
+  }
+
+  // Every other search that's still open is as it was.
+  claim every key, stack in @stacks {
+    every waiting in stack {
+      (result[result.size - 1] is :evaluate(name, _, _)
+          and key == outermost_name(name)
+          and identical(waiting, stack[stack.size - 1]))
+        or ((old @stacks).get(key) is some(before)
+          and any earlier in before { identical(waiting, earlier) })
+    }
+  }
+
+  // A result whose ticket isn't awaited changes nothing.
+  claim if request is :result(name, ticket, _)
+      and every waiting in (old self).stack(name) { waiting.ticket != ticket } {
+    identical(self, old self)
   }
 
   // A nested search starts at once, however many other searches are open.
