@@ -17,7 +17,24 @@ pub data Diagnosis {
   evaluations: Int,
 }
 
+spec fn is_straddled(goal: Goal, samples: [Sample], gap: Gap) -> Bool {
+  any a in samples {
+    any b in samples {
+      identical(a.input, gap.low)
+        and identical(b.input, gap.high)
+        and a.value is some(from)
+        and b.value is some(to)
+        and (from < goal.target) != (to < goal.target)
+    }
+  }
+}
+
 pub fn diagnose(goal: Goal, samples: [Sample]) -> Diagnosis {
+  claim (result.reason is :all_errors) == every sample in samples { sample.value is none }
+  claim if result.reason is :jump(gap) | :errors_at_crossing(gap) | :still_closing(gap) {
+    is_straddled(goal, samples, gap)
+  }
+
   values = samples.filter(sample => sample.value is not none)
   Diagnosis {
     reason: if values.is_empty() { :all_errors } else { reason_for(goal, samples) },

@@ -65,6 +65,14 @@ pub fn wider(a: Gap, b: Gap) -> Gap? {
 // The positions of two samples on opposite sides of the target, with at most errors between them.
 pub data Crossing { left: Int, right: Int }
 
+pub spec fn is_crossing(goal: Goal, samples: [Sample], crossing: Crossing) -> Bool {
+  0 <= crossing.left < crossing.right < samples.size
+    and samples[crossing.left].value is some(a)
+    and samples[crossing.right].value is some(b)
+    and (a < goal.target) != (b < goal.target)
+    and every at in crossing.left + 1..crossing.right { samples[at].value is none }
+}
+
 pub fn Crossing.error_count(self) -> Int { @right - @left - 1 }
 
 pub fn Crossing.span(self, samples: [Sample]) -> Gap {
@@ -76,8 +84,17 @@ pub fn Crossing.miss(self, goal: Goal, samples: [Sample]) -> F64 {
 }
 
 pub fn crossings(goal: Goal, samples: [Sample]) -> List<Crossing> {
+  claim every crossing in result { is_crossing(goal, samples, crossing) }
+
   var found = List<Crossing>(), previous: Int? = none
   for right, sample in samples {
+    invariant every crossing in found { is_crossing(goal, samples, crossing) }
+    invariant if previous is some(left) {
+      0 <= left < right
+        and samples[left].value is not none
+        and every at in left + 1..right { samples[at].value is none }
+    }
+
     if sample.value is none { continue }
     if previous is some(left) and samples[left].side(goal) != sample.side(goal) {
       found.push(Crossing { left, right })
