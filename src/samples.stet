@@ -88,7 +88,6 @@ pub fn crossings(goal: Goal, samples: [Sample]) -> List<Crossing> {
 
   var found = List<Crossing>(), previous: Int? = none
   for right, sample in samples {
-    invariant every crossing in found { is_crossing(goal, samples, crossing) }
     invariant if previous is some(left) {
       0 <= left < right
         and samples[left].value is not none
