@@ -57,17 +57,18 @@ fn untried_near(samples: [Sample], guess: F64?) -> F64? {
   between.nearest(gap.low, gap.high, input)
 }
 
-// Estimates where the formula meets the target, from the crossing's ends and the nearest value
-// outside it. Returns none unless those three look like part of a smooth curve.
+// Estimates where the formula meets the target, from the crossing's ends and a value beyond one of
+// them. Returns none unless those three look like part of a smooth curve.
 fn estimate(target: F64, samples: [Sample], crossing: Crossing) -> F64? {
   left = samples[crossing.left]
   right = samples[crossing.right]
   before = samples[..crossing.left].last_where(sample => sample.value is not none)
   after = samples[crossing.right + 1..].first_where(sample => sample.value is not none)
-  room_before = if before is some(sample) { left.input - sample.input } else { F64.infinity() }
-  room_after = if after is some(sample) { sample.input - right.input } else { F64.infinity() }
-  if room_before < room_after {
-    interpolate(target, left, right, try before)
+
+  // Prefer the newer end's neighbor. The older end's could make the curve look smooth again and
+  // again, while the newer end barely moved.
+  if before is some(outer) and (left.number > right.number or after is none) {
+    interpolate(target, left, right, outer)
   } else {
     interpolate(target, right, left, try after)
   }

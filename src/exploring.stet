@@ -37,8 +37,8 @@ fn dip_at(goal: Goal, samples: [Sample], at: Int) -> Dip? {
   claim if result is some(dip) { goal.low <= dip.gap.low and dip.gap.high <= goal.high }
 
   here = samples[at]
-  before = samples.get(at - 1) else Sample { input: here.input, value: none }
-  after = samples.get(at + 1) else Sample { input: here.input, value: none }
+  before = samples.get(at - 1) else Sample { ..here, value: none }
+  after = samples.get(at + 1) else Sample { ..here, value: none }
   if here.miss(goal) >= before.miss(goal) or here.miss(goal) > after.miss(goal) { return none }
   Dip {
     at,

@@ -114,6 +114,6 @@ fn reason_words(reason: Reason) -> Text {
 }
 
 fn closest_words(closest: Sample?) -> Text {
-  some(Sample { input, value: some(value) }) = closest else return ""
+  some(Sample { input, value: some(value), .. }) = closest else return ""
   " closest={input} value={value}"
 }

@@ -2,8 +2,12 @@
 import ./between
 import ./goal { Goal }
 
-// One evaluation. It has no value if the formula gave an error.
-pub data Sample { input: F64, value: F64? }
+// One evaluation.
+pub data Sample {
+  number: Int,  // 1 for a search's first evaluation, and so on
+  input: F64,
+  value: F64?,  // none if the formula gave an error
+}
 
 // Returns how far the sample is from the target. An error is infinitely far.
 pub fn Sample.miss(self, goal: Goal) -> F64 {

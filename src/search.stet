@@ -42,7 +42,8 @@ pub fn Search.advance(take self, reported: F64?) -> Step {
 
   Search { goal, input, samples: earlier } = take self
   var samples = earlier
-  samples.insert(samples.partition_point(sample => sample.input < input), Sample { input, value })
+  at = samples.partition_point(sample => sample.input < input)
+  samples.insert(at, Sample { number: evaluations, input, value })
   if evaluations < goal.evaluations and strategy.next_input(goal, samples) is some(next) {
     return :continues(Search { goal, input: next, samples })
   }

@@ -45,7 +45,7 @@ fn expect_true(diagnosis: Diagnosis, terms: Terms, tried: [F64], values: [(F64, 
   expect diagnosis.evaluations == tried.size
   expect (diagnosis.reason is :all_errors) == values.is_empty()
   expect (diagnosis.closest is none) == values.is_empty()
-  if diagnosis.closest is some(Sample { input, value: some(value) }) {
+  if diagnosis.closest is some(Sample { input, value: some(value), .. }) {
     expect values.has((input, value))
     expect values.all(((_, other)) => (other - terms.target).abs() >= (value - terms.target).abs())
   }
@@ -285,4 +285,29 @@ test "the other diagnoses" {
   expect reason(Terms { ..usual, evaluations: 5 }, x => x - 1000.0) == :still_widening
   expect reason(Terms { ..usual, evaluations: 8 }, x => x.powi(9) - 1000.0)
     is some(:still_closing(_))
+}
+
+test "closing in doesn't stall where a curve is flat at its root" {
+  expect_root(
+    Terms { ..usual, low: -1e3, high: 1e3, tolerance: 1e-30 },
+    7.0,
+    60,
+    x => (x - 7.0).powi(5),
+  )
+}
+
+test "a rising curve of any shape is solved within 80 evaluations" {
+  var rng = random.new(each(0..500))
+  root = (rng.float() * 2.0 - 1.0) * 10.0.powi(rng.below(8) - 3)
+  power_before = 0.5 + rng.float() * 8.0
+  power_after = 0.5 + rng.float() * 8.0
+  tolerance = (root.abs() * 1e-8).pow(max(power_before, power_after))
+    + (root.abs() * 1e-8).pow(min(power_before, power_after))
+  end = run(Terms { ..usual, tolerance }, x => if x < root {
+    -(root - x).pow(power_before)
+  } else {
+    (x - root).pow(power_after)
+  }).end
+
+  expect end is :found(answer) and answer.evaluations <= 80
 }
