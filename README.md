@@ -100,7 +100,7 @@ These hold for every request, from the moment that it has been parsed until its 
 - Every `try` is within its search's limits, and no search asks for more evaluations than it was allowed.
 - Tickets are never reused on a connection, and a result whose ticket isn't awaited changes nothing.
 - Handling a request never waits, and gives at least one reply. A nested search with valid terms and a free name starts at once, however many others are open, if its parent has no other and is less than 16 deep.
-- A search's `from` and `to` are inputs whose results were on opposite sides of the target, and it says `all_errors` exactly when no input gave a value.
+- Going by the results that a search has recorded, `from` and `to` are on opposite sides of the target, and `all_errors` is given exactly when no input had a value. Recording them is only tested.
 
 ## What's only tested
 - That a search finds an answer, and how soon. No method can promise that for every formula, and a narrow peak with no slope leading to it may be missed. Smooth formulas usually take 5 to 20 evaluations.

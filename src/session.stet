@@ -80,6 +80,17 @@ pub fn Session.handle(edit self, request: Request) -> List<Reply> uses nothing {
     if reply is :found(name, answer) { (old self).has_earned(request, name, answer) }
   }
 
+  // An awaited result that's within the tolerance is never passed over.
+  claim if request is :result(name, ticket, some(value))
+      and value.is_finite()
+      and (old self).depth_of(name) is some(depth) {
+    waiting = (old self).stack(name)[depth]
+    if waiting.ticket == ticket
+        and (value - waiting.search.goal.target).abs() <= waiting.search.goal.tolerance {
+      result[result.size - 1] is :found(_, _)
+    }
+  }
+
   // An input is sent out only with a new ticket, and only by the search that the request moved on.
   claim @last_ticket >= old @last_ticket
   claim every reply in result {
