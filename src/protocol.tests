@@ -44,3 +44,57 @@ test "the caller reads exactly the input that the search chose" (bits: u64) {
   if not input.is_finite() { return }
   expect Reply.evaluate("a", 1, input).line().words().last()?.to_float() == input
 }
+
+fn failed_line(reason: Reason) -> Text {
+  closest: Sample? = if reason is :all_errors {
+    none
+  } else {
+    Sample { number: 3, input: 0.25, value: -4.0 }
+  }
+
+  Reply.failed("a/b", Diagnosis { reason, closest, evaluations: 9 }).line()
+}
+
+test "each diagnosis is written as README.md says" {
+  gap = Gap { low: -1.5, high: 1e21 }
+  rest = "closest=0.25 value=-4 evaluations=9\n"
+  expect failed_line(:jump(gap)) == "failed a/b jump from=-1.5 to=1e+21 {rest}"
+  expect failed_line(:errors_at_crossing(gap))
+    == "failed a/b errors_at_crossing from=-1.5 to=1e+21 {rest}"
+  expect failed_line(:still_closing(gap)) == "failed a/b still_closing from=-1.5 to=1e+21 {rest}"
+  expect failed_line(:still_widening) == "failed a/b still_widening {rest}"
+  expect failed_line(:no_crossing) == "failed a/b no_crossing {rest}"
+  expect failed_line(:all_errors) == "failed a/b all_errors evaluations=9\n"
+}
+
+// These words are the cases' own names, so renaming a case would change the protocol.
+test "each cause and refusal is written as README.md says" {
+  expect Cause.all.map(cause => Reply.stopped("a", cause, 9).line())
+    == "canceled abandoned timed_out shutdown bad_line disconnected server_full".words()
+      .map(word => "failed a {word} evaluations=9\n")
+  expect Flaw.all.map(flaw => Reply.invalid("a", flaw).line())
+    == "not_finite limits_reversed start_outside_limits negative_tolerance bad_evaluation_count".words()
+      .map(word => "refused a {word}\n")
+  expect Refusal.all.map(refusal => Reply.refused("a", refusal).line())
+    == "name_in_use busy no_parent parent_busy too_deep".words().map(word => "refused a {word}\n")
+}
+
+test "the caller reads exactly the numbers in an ending" (bits: [u64; 4]) {
+  numbers = bits.map(each => F64.from_bits(each))
+  if not numbers.all(number => number.is_finite()) { return }
+  [low, high, input, value] = numbers else panic("there are four")
+  gap = Gap { low, high }
+  reason: Reason = each(:jump(gap), :errors_at_crossing(gap), :still_closing(gap))
+  closest = Sample { number: 1, input, value }
+  expect numbers_in(:failed("a", Diagnosis { reason, closest, evaluations: 9 }))
+    == [low, high, input, value, 9.0]
+  expect numbers_in(:found("a", Answer { input, value, evaluations: 9 })) == [input, value, 9.0]
+}
+
+fn numbers_in(reply: Reply) -> List<F64> {
+  reply.line().words().filter_map(word => word.cut('=').1?.to_float())
+}
+
+test "a number that's too large for a float is an error" {
+  expect parse_request(each("value a 7 1e999", "seek a tolerance=1e999 {required}")) is none
+}

@@ -54,6 +54,28 @@ test "a diagnosis says where the crossing is, and what came closest" {
     == "failed a still_closing from=10 to=11 closest=10 value=4 evaluations=2\n"
 }
 
+// Answers each `try` from the formula, and returns the line that ends the search.
+fn ending(call: Str, formula: fn(F64) -> F64) -> Text {
+  var session = Session(), line = session.say("seek a {call}")
+  while line.words().list() is ["try", _, ticket, input] {
+    line = session.say("value a {ticket} {formula(input.to_float() else panic("not a number"))}")
+  }
+
+  line
+}
+
+test "the caller is told why each kind of formula had no answer" {
+  expect ending(terms, x => if x < 20.0 { 3.0 } else { 9.0 })
+    == "failed a jump from=19.999999999999996 to=20 closest=0 value=3 evaluations=200\n"
+  only_upward = "target=5 start=10 low=10 high=100 evaluations=3"
+  expect ending(only_upward, x => if x == 11.0 { F64.nan() } else { x - 6.5 })
+    == "failed a errors_at_crossing from=10 to=12 closest=12 value=5.5 evaluations=3\n"
+  expect ending("{terms} evaluations=3", x => x - 50.0)
+    == "failed a still_widening closest=12 value=-38 evaluations=3\n"
+  expect ending(terms, x => x + 6.0) == "failed a no_crossing closest=0 value=6 evaluations=200\n"
+  expect ending(terms, _ => F64.infinity()) == "failed a all_errors evaluations=200\n"
+}
+
 test "a search nests in one that's open, one at a time" {
   var session = Session()
   expect session.say("seek a/b {terms}") == "refused a/b no_parent\n"
