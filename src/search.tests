@@ -61,6 +61,8 @@ fn expect_true(diagnosis: Diagnosis, terms: Terms, tried: [F64], values: [(F64, 
       expect not values.any(((input, _)) => low < input < high)
       expect (diagnosis.reason is :jump(_)) == (low.nextafter(high) == high)
       expect (diagnosis.reason is :errors_at_crossing(_)) == tried.any(input => low < input < high)
+      expect nearest_crossing(terms, values.filter(((input, _)) => low <= input <= high))
+        == nearest_crossing(terms, values)
     }
     :no_crossing | :still_widening => {
       expect under.is_empty() or over.is_empty()
@@ -68,6 +70,19 @@ fn expect_true(diagnosis: Diagnosis, terms: Terms, tried: [F64], values: [(F64, 
     }
     :all_errors => {}
   }
+}
+
+// Returns how near the target the values come, among those at either end of a crossing.
+fn nearest_crossing(terms: Terms, values: [(F64, F64)]) -> F64? {
+  offsets = values.sorted_by(((input, _)) => input).map(((_, value)) => value - terms.target)
+  var misses = List<F64>()
+  for at in 1..offsets.size {
+    if offsets[at - 1].sign() != offsets[at].sign() {
+      misses.extend([offsets[at - 1].abs(), offsets[at].abs()])
+    }
+  }
+
+  misses.min()
 }
 
 fn reason(terms: Terms, formula: fn(F64) -> F64) -> Reason? {
