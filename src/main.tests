@@ -1,6 +1,6 @@
 // These tests run the real main on a simulated network and clock.
 import tasks
-import server/scenarios { checkpoint, send_sigterm, wait, write_bytes }
+import server/scenarios { checkpoint, close, send_sigterm, wait, write_bytes }
 
 fn with_server(scenario: fn()) {
   scenarios.run(main, settings: ["--listen", "127.0.0.1:8090"], scenario)
@@ -107,5 +107,34 @@ test "a caller that sends a thousand long calls before it reads isn't blocked" w
   with_server(() => {
     calls = List.filled_by(1000, i => "seek {i.zero_pad(1024)} {terms}\n")
     expect send("a", calls.join("")).count("try ") == 1000
+  })
+}
+
+// The real main has as many slots as the machine allows, so test/full.py fills that one.
+fn main_with_two_slots() -> u8 {
+  _ = listener.serve(
+    "127.0.0.1",
+    8090,
+    listener.Options { ..talk.options, max_connections: 2 },
+    _ => {},
+    connection => talk.handle_connection(edit connection),
+    talk.send_goodbye,
+  )
+  0
+}
+
+test "a full server turns a new caller away at once, and open searches go on" with scenarios {
+  pause = each(0s, 9m)
+  scenarios.run(main_with_two_slots, () => {
+    for caller in ["a", "b"] { expect send(caller, "seek p {terms}\n") == "try p 1 1\n" }
+    wait(pause)
+    reply = write_bytes("c", "seek inner {terms}\n", 10ms)
+    expect reply.bytes() == "bye server_full\n" and reply.is_closed()
+
+    expect send("a", "seek p/q {terms}\n") == "try p/q 2 1\n"
+    expect send("b", "value p 1 0\n") == "found p input=1 value=0 evaluations=1\n"
+    close("b")
+    wait(1s)
+    expect send("d", "seek inner {terms}\n") == "try inner 1 1\n"
   })
 }
