@@ -138,3 +138,77 @@ test "a full server turns a new caller away at once, and open searches go on" wi
     expect send("d", "seek inner {terms}\n") == "try inner 1 1\n"
   })
 }
+
+// A scene's own connections read as they write, so these tests use a plain socket.
+fn connect() -> net.Conn {
+  :ok(socket) = Net.connect("127.0.0.1", 8090) else panic("can't connect")
+  socket
+}
+
+// Returns all that arrives until a silent second, and whether the connection is still open then.
+fn read_replies(socket: net.Conn) -> (Text, Bool) {
+  var bytes = List<u8>()
+  loop {
+    outcome = tasks.limit_waits(1s, () => Net.read(socket, edit bytes, 1 << 20))
+    if outcome is not :ok(_) { return (bytes.utf8_lossy(), outcome is :timed_out) }
+  }
+}
+
+// Returns calls that are each as long as a line may be.
+fn longest_calls(count: Int) -> Text {
+  List.filled_by(count, i => "seek {i.zero_pad(1024)} {terms}".pad_end(2048) + "\n").join("")
+}
+
+test "a caller may send 2 MB ahead, and leave the replies unread for under a minute"
+    with scenarios {
+  with_server(() => {
+    socket = connect()
+    expect tasks.limit_waits(1s, () => Net.write(socket, longest_calls(1000))) is :sent
+    wait(55s)
+    replies = List.filled_by(1000, i => "try {i.zero_pad(1024)} {i + 1} 1\n")
+    expect read_replies(socket) == (replies.join(""), true)
+  })
+}
+
+test "a caller that's much more than 2 MB ahead has to wait" with scenarios {
+  with_server(() => {
+    expect tasks.limit_waits(30s, () => Net.write(connect(), longest_calls(1500))) is :timed_out
+  })
+}
+
+test "a caller that reads nothing for a minute is disconnected, and holds up no other"
+    with scenarios {
+  with_server(() => {
+    socket = connect()
+    expect Net.write(socket, longest_calls(1000)) is :sent
+    wait(30s)
+    expect send("other", "seek p {terms}\n") == "try p 1 1\n"
+    wait(35s)
+    (replies, is_open) = read_replies(socket)
+    expect not is_open and not replies.contains("bye")
+    expect send("other", "value p 1 0\n") == "found p input=1 value=0 evaluations=1\n"
+  })
+}
+
+test "a caller that has stopped reading delays a shutdown by at most four seconds" with scenarios {
+  with_server(() => {
+    socket = connect()
+    expect Net.write(socket, longest_calls(1000)) is :sent
+    since = checkpoint()
+    send_sigterm()
+    expect since.exit_codes() == [0]
+    expect checkpoint().at - since.at <= 4000
+    expect not read_replies(socket).1
+  })
+}
+
+// The caller may have been about to send `value p 1 0.5`.
+test "a result that's cut off by a disconnect isn't taken" with scenarios {
+  with_server(() => {
+    socket = connect()
+    expect Net.write(socket, "seek p {terms}\nvalue p 1 0") is :sent
+    Net.shutdown(socket)
+    expect read_replies(socket)
+      == ("try p 1 1\nfailed p disconnected evaluations=0\nbye disconnected\n", false)
+  })
+}
