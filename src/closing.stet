@@ -1,13 +1,15 @@
 // Closes in on a crossing that has been trapped between two samples.
 import ./between
 import ./goal { Goal }
-import ./samples { Crossing, Sample, are_within, best_gap, gap_after, wider }
+import ./samples {
+  Crossing, Sample, are_in_order, are_within, best_gap, gap_after, is_available, wider,
+}
 import ./widening
 
 // Returns an input inside the crossing, or none if it can't be narrowed any further.
 pub fn next_input(goal: Goal, samples: [Sample], crossing: Crossing) -> F64? {
-  proved require are_within(samples, goal)
-  claim if result is some(input) { goal.low <= input <= goal.high }
+  proved require are_within(samples, goal), are_in_order(samples)
+  claim if result is some(input) { is_available(goal, samples, input) }
 
   if crossing.error_count() > 0 { return next_among_errors(goal, samples, crossing) }
   gap = gap_after(samples, crossing.left)

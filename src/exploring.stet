@@ -1,13 +1,13 @@
 // Looks between the samples for a crossing that widening stepped over.
 import ./between
 import ./goal { Goal }
-import ./samples { Gap, Sample, are_within, best_gap, wider }
+import ./samples { Gap, Sample, are_in_order, are_within, best_gap, is_available, is_vacant, wider }
 import ./widening
 
 // Returns none only if every input between the first and the last sample has been tried.
 pub fn next_input(goal: Goal, samples: [Sample]) -> F64? {
-  proved require are_within(samples, goal)
-  claim if result is some(input) { goal.low <= input <= goal.high }
+  proved require are_within(samples, goal), are_in_order(samples)
+  claim if result is some(input) { is_available(goal, samples, input) }
 
   // Every other turn follows a lead. The rest cover the range, in case the leads are all false.
   turn = samples.size
@@ -33,8 +33,8 @@ fn width_near_start(goal: Goal, gap: Gap) -> F64 {
 data Dip { at: Int, gap: Gap }
 
 fn dip_at(goal: Goal, samples: [Sample], at: Int) -> Dip? {
-  proved require are_within(samples, goal)
-  claim if result is some(dip) { goal.low <= dip.gap.low and dip.gap.high <= goal.high }
+  proved require are_within(samples, goal), are_in_order(samples)
+  claim if result is some(dip) { is_vacant(goal, samples, dip.gap) }
 
   here = samples[at]
   before = samples.get(at - 1) else Sample { ..here, value: none }
@@ -51,12 +51,12 @@ fn dip_at(goal: Goal, samples: [Sample], at: Int) -> Dip? {
 
 // Every dip gets a rough look before the nearest one is followed all the way down.
 fn follow_dip(goal: Goal, samples: [Sample]) -> F64? {
-  proved require are_within(samples, goal)
-  claim if result is some(input) { goal.low <= input <= goal.high }
+  proved require are_within(samples, goal), are_in_order(samples)
+  claim if result is some(input) { is_available(goal, samples, input) }
 
   var dips = List<Dip>()
   for at in 0..samples.size {
-    invariant every dip in dips { goal.low <= dip.gap.low and dip.gap.high <= goal.high }
+    invariant every dip in dips { is_vacant(goal, samples, dip.gap) }
 
     if dip_at(goal, samples, at) is some(dip) { dips.push(dip) }
   }

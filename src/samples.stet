@@ -18,6 +18,21 @@ pub spec fn are_within(samples: [Sample], goal: Goal) -> Bool {
   every sample in samples { goal.low <= sample.input <= goal.high }
 }
 
+pub spec fn are_in_order(samples: [Sample]) -> Bool {
+  every right in 0..samples.size {
+    every left in 0..right { samples[left].input < samples[right].input }
+  }
+}
+
+pub spec fn is_untried(samples: [Sample], input: F64) -> Bool {
+  every sample in samples { sample.input != input }
+}
+
+// Whether a search may ask for this input next.
+pub spec fn is_available(goal: Goal, samples: [Sample], input: F64) -> Bool {
+  goal.low <= input <= goal.high and is_untried(samples, input)
+}
+
 pub type Side = under | over
 
 // Returns which side of the target the sample is on, or none for an error.
@@ -27,6 +42,13 @@ pub fn Sample.side(self, goal: Goal) -> Side? {
 
 // The inputs strictly between two samples.
 pub data Gap { low: F64, high: F64 }
+
+// Whether a search may ask for any input in this gap.
+pub spec fn is_vacant(goal: Goal, samples: [Sample], gap: Gap) -> Bool {
+  goal.low <= gap.low
+    and gap.high <= goal.high
+    and every sample in samples { not (gap.low < sample.input < gap.high) }
+}
 
 pub fn gap_after(samples: [Sample], at: Int) -> Gap {
   Gap { low: samples[at].input, high: samples[at + 1].input }

@@ -1,7 +1,7 @@
 // One search. Between evaluations it's only data, so it holds no worker while its caller computes.
 import ./diagnosis { Diagnosis, diagnose }
 import ./goal { Goal }
-import ./samples { Sample, are_within }
+import ./samples { Sample, are_in_order, are_within, is_untried }
 import ./strategy
 
 pub type Search {
@@ -13,6 +13,10 @@ pub type Search {
   claim @goal.low <= @input <= @goal.high
   claim @samples.size + 1 <= @goal.evaluations
   claim are_within(@samples, @goal)
+
+  // No input is asked for twice, so each has just one result.
+  claim is_untried(@samples, @input)
+  claim are_in_order(@samples)
 
 pub data Answer { input: F64, value: F64, evaluations: Int }
 

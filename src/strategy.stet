@@ -2,13 +2,13 @@
 import ./closing
 import ./exploring
 import ./goal { Goal }
-import ./samples { Crossing, Sample, are_within, crossings }
+import ./samples { Crossing, Sample, are_in_order, are_within, crossings, is_available }
 import ./widening
 
 // Returns an input that hasn't been tried, or none if there's nothing left to try.
 pub fn next_input(goal: Goal, samples: [Sample]) -> F64? {
-  proved require are_within(samples, goal)
-  claim if result is some(input) { goal.low <= input <= goal.high }
+  proved require are_within(samples, goal), are_in_order(samples)
+  claim if result is some(input) { is_available(goal, samples, input) }
 
   // A blocked crossing is left to exploring, which follows the edges of errors.
   trapped = crossings(goal, samples)
@@ -26,8 +26,8 @@ pub fn next_input(goal: Goal, samples: [Sample]) -> F64? {
 
 // Narrows the first of the crossings that still can be.
 fn close_in(goal: Goal, samples: [Sample], trapped: [Crossing]) -> F64? {
-  proved require are_within(samples, goal)
-  claim if result is some(input) { goal.low <= input <= goal.high }
+  proved require are_within(samples, goal), are_in_order(samples)
+  claim if result is some(input) { is_available(goal, samples, input) }
 
   for crossing in trapped {
     if closing.next_input(goal, samples, crossing) is some(input) { return input }

@@ -1,6 +1,6 @@
 // Steps outward from the start, until both limits have been tried.
 import ./goal { Goal }
-import ./samples { Sample, are_within }
+import ./samples { Sample, are_in_order, are_within, is_available }
 
 // Returns the distance of the first step, which is also the best guess at the formula's scale.
 pub fn first_step(goal: Goal) -> F64 {
@@ -10,8 +10,8 @@ pub fn first_step(goal: Goal) -> F64 {
 
 // Returns an input beyond all the samples, or none if they reach both limits.
 pub fn next_input(goal: Goal, samples: [Sample]) -> F64? {
-  proved require are_within(samples, goal)
-  claim if result is some(input) { goal.low <= input <= goal.high }
+  proved require are_within(samples, goal), are_in_order(samples)
+  claim if result is some(input) { is_available(goal, samples, input) }
 
   lowest = try samples.first()
   highest = try samples.last()
