@@ -1,9 +1,13 @@
 // Ways to pick an input strictly between two others. Each returns none if the two are neighboring
 // floats, and none of them overflows, however far apart they are.
 
+pub spec fn are_neighbors(low: F64, high: F64) -> Bool {
+  every x: F64 { not (low < x < high) }
+}
+
 // Returns the guess if it's inside, and otherwise the nearest number that is.
 pub fn nearest(low: F64, high: F64, guess: F64) -> F64? {
-  claim if result is some(x) { low < x < high }
+  claim if result is some(x) { low < x < high } else { are_neighbors(low, high) }
 
   input = if low < guess < high {
     guess

@@ -1,13 +1,16 @@
 // Looks between the samples for a crossing that widening stepped over.
 import ./between
 import ./goal { Goal }
-import ./samples { Gap, Sample, are_in_order, are_within, best_gap, is_available, is_vacant, wider }
+import ./samples {
+  Gap, Sample, are_in_order, are_within, best_gap, has_no_gaps, is_available, is_vacant, wider,
+}
 import ./widening
 
 // Returns none only if every input between the first and the last sample has been tried.
 pub fn next_input(goal: Goal, samples: [Sample]) -> F64? {
   proved require are_within(samples, goal), are_in_order(samples)
   claim if result is some(input) { is_available(goal, samples, input) }
+  claim if result is none { has_no_gaps(samples) }
 
   // Every other turn follows a lead. The rest cover the range, in case the leads are all false.
   turn = samples.size

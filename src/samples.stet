@@ -33,6 +33,11 @@ pub spec fn is_available(goal: Goal, samples: [Sample], input: F64) -> Bool {
   goal.low <= input <= goal.high and is_untried(samples, input)
 }
 
+// Whether every float within the limits has been tried.
+pub spec fn is_exhausted(goal: Goal, samples: [Sample]) -> Bool {
+  every input: F64 { not is_available(goal, samples, input) }
+}
+
 pub type Side = under | over
 
 // Returns which side of the target the sample is on, or none for an error.
@@ -63,11 +68,32 @@ pub fn Gap.middle(self) -> F64? { between.middle(@low, @high) }
 
 pub fn Gap.is_empty(self) -> Bool { @middle() is none }
 
+pub spec fn has_no_gaps(samples: [Sample]) -> Bool {
+  every at in 0..samples.size - 1 {
+    between.are_neighbors(samples[at].input, samples[at + 1].input)
+  }
+}
+
+pub proof fn exhausted_without_gaps(goal: Goal, samples: [Sample]) {
+  require are_within(samples, goal), has_no_gaps(samples), samples.size > 0
+  require samples[0].input == goal.low, samples[samples.size - 1].input == goal.high
+
+  claim is_exhausted(goal, samples)
+
+  prove every input: F64 { not is_available(goal, samples, input) } by {
+    if samples.find_where(sample => sample.input >= input) is some(at) and at > 0 {
+      prove between.are_neighbors(samples[at - 1].input, samples[at].input)
+    }
+  }
+}
+
 // Returns the gap with the highest score, of those among the samples that aren't empty.
 pub fn best_gap(samples: [Sample], score: fn(Gap) -> F64) -> Gap? {
   claim if result is some(gap) {
     any at in 0..samples.size - 1 { identical(gap, gap_after(samples, at)) }
   }
+
+  claim if result is some(gap) { not gap.is_empty() } else { has_no_gaps(samples) }
 
   var best: Gap? = none, best_score = 0.0
   for at in 0..samples.size - 1 {

@@ -1,7 +1,7 @@
 // One search. Between evaluations it's only data, so it holds no worker while its caller computes.
 import ./diagnosis { Diagnosis, diagnose }
 import ./goal { Goal }
-import ./samples { Sample, are_in_order, are_within, is_untried }
+import ./samples { Sample, are_in_order, are_within, is_exhausted, is_untried }
 import ./strategy
 
 pub type Search {
@@ -24,6 +24,13 @@ pub type Step = continues(Search) | found(Answer) | failed(Diagnosis)
 
 pub fn Search.new(goal: Goal) -> Search { Search { goal, input: goal.start, samples: [] } }
 
+// The samples, with the caller's result for `input` put in its place among them.
+pub spec fn Search.samples_after(self, reported: F64?) -> [Sample] {
+  at = @samples.find_where(sample => sample.input > @input) else @samples.size
+  value: F64? = if reported is some(number) and number.is_finite() { number } else { none }
+  @samples[..at] + [Sample { number: @samples.size + 1, input: @input, value }] + @samples[at..]
+}
+
 // Takes the result for `input`. None, an infinity and a NaN all mean that the formula failed there.
 pub fn Search.advance(take self, reported: F64?) -> Step {
   // It succeeds exactly when the caller's own result is within the tolerance.
@@ -31,11 +38,21 @@ pub fn Search.advance(take self, reported: F64?) -> Step {
     == (reported is some(number)
       and number.is_finite()
       and (number - @goal.target).abs() <= @goal.tolerance)
-  claim if result is :found(answer) { answer.input == @input and answer.value == reported }
+  claim if result is :found(answer) {
+    answer.input == @input and answer.value == reported and answer.evaluations == @samples.size + 1
+  }
 
   // Every result uses up one evaluation, even an error, and the goal never changes.
   claim if result is :continues(next) {
     next.samples.size == @samples.size + 1 and identical(next.goal, @goal)
+  }
+
+  // It records the input that it asked for with the result that it was given, and forgets nothing.
+  claim if result is :continues(next) { identical(next.samples, @samples_after(reported)) }
+
+  // It doesn't give up while it has an evaluation left and an input to spend it on.
+  claim if result is :failed(_) {
+    @samples.size + 1 == @goal.evaluations or is_exhausted(@goal, @samples_after(reported))
   }
 
   evaluations = @samples.size + 1

@@ -2,13 +2,19 @@
 import ./closing
 import ./exploring
 import ./goal { Goal }
-import ./samples { Crossing, Sample, are_in_order, are_within, crossings, is_available }
+import ./samples {
+  Crossing, Sample, are_in_order, are_within, crossings, exhausted_without_gaps, is_available,
+  is_exhausted,
+}
 import ./widening
 
 // Returns an input that hasn't been tried, or none if there's nothing left to try.
 pub fn next_input(goal: Goal, samples: [Sample]) -> F64? {
   proved require are_within(samples, goal), are_in_order(samples)
   claim if result is some(input) { is_available(goal, samples, input) }
+  claim if result is none and samples.size > 0 { is_exhausted(goal, samples) } by {
+    exhausted_without_gaps(goal, samples)
+  }
 
   // A blocked crossing is left to exploring, which follows the edges of errors.
   trapped = crossings(goal, samples)
