@@ -1,6 +1,9 @@
 // Says why a search ended with no answer. It states only what the samples show.
 import ./goal { Goal }
-import ./samples { Gap, Sample, crossings }
+import ./samples {
+  Crossing, Gap, Sample, all_miss, are_in_order, are_within, crossings, is_crossing, is_exhausted,
+}
+import ./truth { applies, are_all_errors, cross, is_nearest_crossing, is_true, none_is_nearer }
 
 // Where a reason has a Gap, the results at its ends are on opposite sides of the target.
 pub type Reason =
@@ -17,23 +20,10 @@ pub data Diagnosis {
   evaluations: Int,
 }
 
-spec fn is_straddled(goal: Goal, samples: [Sample], gap: Gap) -> Bool {
-  any a in samples {
-    any b in samples {
-      identical(a.input, gap.low)
-        and identical(b.input, gap.high)
-        and a.value is some(from)
-        and b.value is some(to)
-        and (from < goal.target) != (to < goal.target)
-    }
-  }
-}
-
 pub fn diagnose(goal: Goal, samples: [Sample]) -> Diagnosis {
-  claim (result.reason is :all_errors) == every sample in samples { sample.value is none }
-  claim if result.reason is :jump(gap) | :errors_at_crossing(gap) | :still_closing(gap) {
-    is_straddled(goal, samples, gap)
-  }
+  proved require are_within(samples, goal), are_in_order(samples), all_miss(samples, goal)
+  proved require samples.size == goal.evaluations or is_exhausted(goal, samples)
+  claim is_true(result, goal, samples)
 
   values = samples.filter(sample => sample.value is not none)
   Diagnosis {
@@ -45,7 +35,13 @@ pub fn diagnose(goal: Goal, samples: [Sample]) -> Diagnosis {
 
 // Of several crossings, it describes the one that came nearest the target.
 fn reason_for(goal: Goal, samples: [Sample]) -> Reason {
+  proved require are_within(samples, goal), are_in_order(samples), all_miss(samples, goal)
+  proved require samples.size == goal.evaluations or is_exhausted(goal, samples)
+  proved require not are_all_errors(samples)
+  claim applies(result, goal, samples)
+
   if crossings(goal, samples).min_by(each => each.miss(goal, samples)) is some(crossing) {
+    proof nearest_by_position(goal, samples, crossing)
     span = crossing.span(samples)
     if crossing.error_count() > 0 { return :errors_at_crossing(span) }
     return if span.is_empty() { :jump(span) } else { :still_closing(span) }
@@ -54,4 +50,25 @@ fn reason_for(goal: Goal, samples: [Sample]) -> Reason {
   has_tried_limits = samples.any(sample => sample.input == goal.low)
     and samples.any(sample => sample.input == goal.high)
   if has_tried_limits { :no_crossing } else { :still_widening }
+}
+
+// The code finds a crossing by its positions in the list, and a caller by its inputs.
+proof fn nearest_by_position(goal: Goal, samples: [Sample], best: Crossing) {
+  require are_in_order(samples), all_miss(samples, goal), is_crossing(goal, samples, best)
+  require every other: Crossing {
+    if is_crossing(goal, samples, other) { best.miss(goal, samples) <= other.miss(goal, samples) }
+  }
+
+  claim is_nearest_crossing(best.span(samples), goal, samples)
+
+  prove cross(goal, samples, samples[best.left], samples[best.right])
+  prove every left in 0..samples.size {
+    every right in 0..samples.size {
+      if cross(goal, samples, samples[left], samples[right]) {
+        is_crossing(goal, samples, Crossing { left, right })
+      }
+    }
+  }
+
+  prove none_is_nearer(goal, samples, samples[best.left], samples[best.right])
 }

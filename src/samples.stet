@@ -24,6 +24,15 @@ pub spec fn are_in_order(samples: [Sample]) -> Bool {
   }
 }
 
+// Whether each sample is an error, or a finite value that's outside the tolerance.
+pub spec fn all_miss(samples: [Sample], goal: Goal) -> Bool {
+  every sample in samples {
+    if sample.value is some(value) {
+      value.is_finite() and (value - goal.target).abs() > goal.tolerance
+    }
+  }
+}
+
 pub spec fn is_untried(samples: [Sample], input: F64) -> Bool {
   every sample in samples { sample.input != input }
 }
@@ -135,8 +144,28 @@ pub fn Crossing.miss(self, goal: Goal, samples: [Sample]) -> F64 {
   min(samples[@left].miss(goal), samples[@right].miss(goal))
 }
 
+// Whether one of the samples is an error, or both are on the same side of the target.
+spec fn are_alike(goal: Goal, a: Sample, b: Sample) -> Bool {
+  if a.value is some(x) and b.value is some(y) {
+    (x < goal.target) == (y < goal.target)
+  } else {
+    true
+  }
+}
+
 pub fn crossings(goal: Goal, samples: [Sample]) -> List<Crossing> {
   claim every crossing in result { is_crossing(goal, samples, crossing) }
+
+  // It misses none.
+  claim every each: Crossing {
+    if is_crossing(goal, samples, each) { result.has(each) }
+  }
+
+  claim if result.is_empty() {
+    every a in samples {
+      every b in samples { are_alike(goal, a, b) }
+    }
+  }
 
   var found = List<Crossing>(), previous: Int? = none
   for right, sample in samples {
@@ -144,6 +173,16 @@ pub fn crossings(goal: Goal, samples: [Sample]) -> List<Crossing> {
       0 <= left < right
         and samples[left].value is not none
         and every at in left + 1..right { samples[at].value is none }
+    } else {
+      every at in 0..right { samples[at].value is none }
+    }
+
+    invariant every each: Crossing {
+      if is_crossing(goal, samples, each) and each.right < right { found.has(each) }
+    }
+
+    invariant if found.is_empty() and previous is some(left) {
+      every at in 0..right { are_alike(goal, samples[left], samples[at]) }
     }
 
     if sample.value is none { continue }

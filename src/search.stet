@@ -1,8 +1,9 @@
 // One search. Between evaluations it's only data, so it holds no worker while its caller computes.
 import ./diagnosis { Diagnosis, diagnose }
 import ./goal { Goal }
-import ./samples { Sample, are_in_order, are_within, is_exhausted, is_untried }
+import ./samples { Sample, all_miss, are_in_order, are_within, is_exhausted, is_untried }
 import ./strategy
+import ./truth { is_true }
 
 pub type Search {
   pub readonly goal: Goal,
@@ -17,6 +18,9 @@ pub type Search {
   // No input is asked for twice, so each has just one result.
   claim is_untried(@samples, @input)
   claim are_in_order(@samples)
+
+  // It's still open only because no result has been an answer.
+  claim all_miss(@samples, @goal)
 
 pub data Answer { input: F64, value: F64, evaluations: Int }
 
@@ -49,6 +53,8 @@ pub fn Search.advance(take self, reported: F64?) -> Step {
 
   // It records the input that it asked for with the result that it was given, and forgets nothing.
   claim if result is :continues(next) { identical(next.samples, @samples_after(reported)) }
+
+  claim if result is :failed(diagnosis) { is_true(diagnosis, @goal, @samples_after(reported)) }
 
   // It doesn't give up while it has an evaluation left and an input to spend it on.
   claim if result is :failed(_) {

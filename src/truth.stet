@@ -1,0 +1,98 @@
+// What makes a diagnosis true, as README.md's table puts it. Only claims use this, and it calls
+// none of the code that it judges.
+import ./between { are_neighbors }
+import ./diagnosis { Diagnosis, Reason }
+import ./goal { Goal }
+import ./samples { Gap, Sample, all_miss, is_untried }
+
+pub spec fn is_true(diagnosis: Diagnosis, goal: Goal, samples: [Sample]) -> Bool {
+  opaque
+
+  all_miss(samples, goal)
+    and diagnosis.evaluations == samples.size
+    and is_closest(diagnosis.closest, goal, samples)
+    and applies(diagnosis.reason, goal, samples)
+}
+
+pub spec fn applies(reason: Reason, goal: Goal, samples: [Sample]) -> Bool {
+  has_run_out = samples.size == goal.evaluations
+  has_tried_limits = not is_untried(samples, goal.low) and not is_untried(samples, goal.high)
+  match reason {
+    :jump(gap) => is_nearest_crossing(gap, goal, samples) and are_neighbors(gap.low, gap.high)
+    :errors_at_crossing(gap) =>
+      is_nearest_crossing(gap, goal, samples) and was_entered(gap, samples)
+    :still_closing(gap) => is_nearest_crossing(gap, goal, samples)
+      and not are_neighbors(gap.low, gap.high)
+      and not was_entered(gap, samples)
+      and has_run_out
+    :still_widening => are_on_one_side(goal, samples) and not has_tried_limits and has_run_out
+    :no_crossing => are_on_one_side(goal, samples) and has_tried_limits
+    :all_errors => are_all_errors(samples)
+  }
+}
+
+pub spec fn are_all_errors(samples: [Sample]) -> Bool {
+  every sample in samples { sample.value is none }
+}
+
+// Whether `a` has a value, and `b` has none that's nearer the target.
+pub spec fn is_as_near(goal: Goal, a: Sample, b: Sample) -> Bool {
+  a.value is some(near)
+    and if b.value is some(far) {
+      (near - goal.target).abs() <= (far - goal.target).abs()
+    } else {
+      true
+    }
+}
+
+pub spec fn is_closest(closest: Sample?, goal: Goal, samples: [Sample]) -> Bool {
+  best = closest else return are_all_errors(samples)
+  (any sample in samples { identical(sample, best) })
+    and every other in samples { is_as_near(goal, best, other) }
+}
+
+pub spec fn are_opposite(goal: Goal, a: Sample, b: Sample) -> Bool {
+  a.value is some(from)
+    and b.value is some(to)
+    and (from < goal.target < to or to < goal.target < from)
+}
+
+pub spec fn are_on_one_side(goal: Goal, samples: [Sample]) -> Bool {
+  not are_all_errors(samples) and every a in samples {
+    every b in samples { not are_opposite(goal, a, b) }
+  }
+}
+
+// Whether the two are on opposite sides of the target, and only errors were found between them.
+pub spec fn cross(goal: Goal, samples: [Sample], a: Sample, b: Sample) -> Bool {
+  a.input < b.input and are_opposite(goal, a, b) and every sample in samples {
+    if a.input < sample.input < b.input { sample.value is none }
+  }
+}
+
+// Whether no crossing has an end that's nearer the target than both `a` and `b`.
+pub spec fn none_is_nearer(goal: Goal, samples: [Sample], a: Sample, b: Sample) -> Bool {
+  every c in samples {
+    every d in samples {
+      if cross(goal, samples, c, d) {
+        (is_as_near(goal, a, c) or is_as_near(goal, b, c))
+          and (is_as_near(goal, a, d) or is_as_near(goal, b, d))
+      }
+    }
+  }
+}
+
+pub spec fn is_nearest_crossing(gap: Gap, goal: Goal, samples: [Sample]) -> Bool {
+  any a in samples {
+    any b in samples {
+      identical(a.input, gap.low)
+        and identical(b.input, gap.high)
+        and cross(goal, samples, a, b)
+        and none_is_nearer(goal, samples, a, b)
+    }
+  }
+}
+
+pub spec fn was_entered(gap: Gap, samples: [Sample]) -> Bool {
+  any sample in samples { gap.low < sample.input < gap.high }
+}
