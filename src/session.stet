@@ -3,9 +3,12 @@
 // A search named `a/b` is nested in `a`, so each outermost search has a stack. The quota counts
 // stacks, and not searches. Otherwise outer searches could take all the room that their nested
 // searches need, and none of them could finish.
+import ./diagnosis { Diagnosis }
 import ./goal { Goal, Terms }
 import ./protocol { Cause, Refusal, Reply, Request }
+import ./samples { is_exhausted }
 import ./search { Answer, Search }
+import ./truth { is_true }
 
 pub const max_stacks = 1000
 pub const max_depth = 16
@@ -46,7 +49,23 @@ spec fn Session.has_earned(self, request: Request, name: Str, answer: Answer) ->
       waiting.name == name
         and waiting.ticket == ticket
         and answer.input == waiting.search.input
+        and answer.evaluations == waiting.search.samples.size + 1
         and (value - waiting.search.goal.target).abs() <= waiting.search.goal.tolerance
+    }
+}
+
+// Whether the request gives the result that the named search was waiting for, and the diagnosis is
+// true of that result together with the search's earlier ones.
+spec fn Session.bears_out(self, request: Request, name: Str, diagnosis: Diagnosis) -> Bool {
+  request is :result(given_name, ticket, value)
+    and given_name == name
+    and any waiting in @stack(name) {
+      samples = waiting.search.samples_after(value)
+      waiting.name == name
+        and waiting.ticket == ticket
+        and is_true(diagnosis, waiting.search.goal, samples)
+        and (samples.size == waiting.search.goal.evaluations
+          or is_exhausted(waiting.search.goal, samples))
     }
 }
 
@@ -62,13 +81,16 @@ spec fn Session.can_nest(self, name: Str) -> Bool {
 // Whether this is the search that the request starts, or the one it answers, one evaluation on.
 spec fn Session.leads_to(self, request: Request, next: Waiting) -> Bool {
   match request {
-    :seek(name, terms) =>
-      name == next.name and identical(next.search.goal, terms) and next.search.samples.size == 0
-    :result(name, ticket, _) => name == next.name and any waiting in @stack(name) {
+    :seek(name, terms) => name == next.name
+      and identical(next.search.goal, terms)
+      and next.search.samples.size == 0
+      and next.search.input == terms.start
+    :result(name, ticket, value) => name == next.name and any waiting in @stack(name) {
       waiting.name == name
         and waiting.ticket == ticket
         and identical(next.search.goal, waiting.search.goal)
         and next.search.samples.size == waiting.search.samples.size + 1
+        and identical(next.search.samples, waiting.search.samples_after(value))
     }
     :cancel(_) | :ping => false
   }
@@ -78,6 +100,10 @@ pub fn Session.handle(edit self, request: Request) -> List<Reply> uses nothing {
   claim result.size > 0
   claim every reply in result {
     if reply is :found(name, answer) { (old self).has_earned(request, name, answer) }
+  }
+
+  claim every reply in result {
+    if reply is :failed(name, diagnosis) { (old self).bears_out(request, name, diagnosis) }
   }
 
   // An awaited result that's within the tolerance is never passed over.
