@@ -27,6 +27,8 @@ pub type Session {
     every waiting in stack { waiting.ticket <= @last_ticket }
   }
 
+  claim every key, stack in @stacks { is_stack(key, stack) }
+
 pub fn Session.new() -> Session { Session {} }
 
 fn outermost_name(name: Str) -> Str { name.cut('/').0 }
@@ -49,6 +51,12 @@ pub fn Session.handle(edit self, request: Request) -> List<Reply> uses nothing {
 
   claim every reply in result {
     if reply is :failed(name, diagnosis) { (old self).bears_out(request, name, diagnosis) }
+  }
+
+  // A search closes only with an ending, which it gets once, and opens only by its own `seek`.
+  claim every name: Text {
+    (old self).open_count(name) + start_count(request, result, name)
+      == @open_count(name) + ending_count(result, name)
   }
 
   // An awaited result that's within the tolerance is never passed over.
@@ -107,8 +115,18 @@ pub fn Session.handle(edit self, request: Request) -> List<Reply> uses nothing {
 
 // Returns an ending for every search, for when the connection closes.
 pub fn Session.endings(self, cause: Cause) -> List<Reply> {
+  claim every name: Text { ending_count(result, name) == @open_count(name) }
+
   var replies = List<Reply>()
-  for _, stack in @stacks { replies.append(stop_all(stack, cause)) }
+  for _, stack in @stacks {
+    invariant every name: Text {
+      ending_count(replies, name)
+        == if _rest.has(outermost_name(name)) { 0 } else { @open_count(name) }
+    }
+
+    replies.append(stop_all(stack, cause))
+  }
+
   replies
 }
 
@@ -152,6 +170,8 @@ fn Session.cancel(edit self, name: Str) -> List<Reply> {
 
 // Puts a search on top of its stack, and asks for its next evaluation.
 fn Session.ask(edit self, name: Str, take search: Search) -> Reply {
+  proved require fits_on(@stack(name), name)
+
   @last_ticket += 1
   input = search.input
   @stacks.get_or_insert(outermost_name(name), [])
@@ -170,8 +190,14 @@ fn Session.remove(edit self, name: Str, depth: Int, edit replies: List<Reply>) -
 
 // Returns an ending for each search, innermost first, which is the order in which a caller unwinds.
 fn stop_all(stack: [Waiting], cause: Cause) -> List<Reply> {
+  claim are_stopped(result, stack, cause)
+  claim every name: Text { ending_count(result, name) == name_count(stack, name) }
+
   var replies = List<Reply>()
-  for waiting in reverse stack {
+  for at, waiting in reverse stack {
+    invariant are_stopped(replies, stack[at..], cause)
+    invariant every name: Text { ending_count(replies, name) == name_count(stack[at..], name) }
+
     replies.push(:stopped(waiting.name, cause, waiting.search.samples.size))
   }
 

@@ -57,3 +57,50 @@ spec fn Session.leads_to(self, request: Request, next: Waiting) -> Bool {
     :cancel(_) | :ping => false
   }
 }
+
+// Whether a search of this name may go on top of the stack.
+spec fn fits_on(stack: [Waiting], name: Str) -> Bool { name_count(stack, name) == 0 }
+
+spec fn is_stack(key: Str, stack: [Waiting]) -> Bool {
+  (every waiting in stack { outermost_name(waiting.name) == key })
+    and every name: Text { name_count(stack, name) <= 1 }
+}
+
+spec fn name_count(stack: [Waiting], name: Str) -> Int {
+  stack.count(waiting => waiting.name == name)
+}
+
+// This is 1 if a search of this name is open, and otherwise 0.
+spec fn Session.open_count(self, name: Str) -> Int { name_count(@stack(name), name) }
+
+spec fn start_count(request: Request, replies: [Reply], name: Str) -> Int {
+  if request is :seek(sought, _)
+      and sought == name
+      and replies.first() is some(:evaluate(_, _, _)) {
+    1
+  } else {
+    0
+  }
+}
+
+spec fn ends(reply: Reply, name: Str) -> Bool {
+  reply is :found(ended, _) | :failed(ended, _) | :stopped(ended, _, _) and ended == name
+}
+
+spec fn ending_count(replies: [Reply], name: Str) -> Int {
+  replies.count(reply => ends(reply, name))
+}
+
+// Whether the reply ends this search for this cause, and counts the results that it was given.
+spec fn stops(reply: Reply, waiting: Waiting, cause: Cause) -> Bool {
+  reply is :stopped(name, told, evaluations)
+    and name == waiting.name
+    and told == cause
+    and evaluations == waiting.search.samples.size
+}
+
+// Whether the replies stop just these searches, innermost first.
+spec fn are_stopped(replies: [Reply], stack: [Waiting], cause: Cause) -> Bool {
+  replies.size == stack.size
+    and every at, reply in replies { stops(reply, stack[stack.size - 1 - at], cause) }
+}
