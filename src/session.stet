@@ -94,10 +94,26 @@ pub fn Session.handle(edit self, request: Request) -> List<Reply> uses nothing {
     }
   }
 
-  // A result whose ticket isn't awaited changes nothing.
-  claim if request is :result(name, ticket, _)
-      and every waiting in (old self).stack(name) { waiting.ticket != ticket } {
-    identical(self, old self)
+  // A request that no search is waiting for changes nothing, even if it has another's ticket.
+  claim if request is :result(name, _, _) | :cancel(name)
+      and every waiting in (old self).stack(name) { not is_for(request, waiting) } {
+    result == [:ignored(name)] and identical(self, old self)
+  }
+
+  // Any other is acted on. The searches that are nested in its own are abandoned, and no others.
+  claim if request is :result(name, _, _) | :cancel(name) {
+    stack = (old self).stack(name)
+    every depth, waiting in stack {
+      if is_for(request, waiting) {
+        are_stopped(result[..result.size - 1], stack[depth + 1..], :abandoned)
+          and acts_on(result[result.size - 1], request, waiting)
+      }
+    }
+  }
+
+  // A new call or a ping ends no search.
+  claim if request is :seek(_, _) | :ping {
+    result.size == 1 and result[0] is not :stopped(_, _, _)
   }
 
   // A nested search starts at once, however many other searches are open.
@@ -116,9 +132,11 @@ pub fn Session.handle(edit self, request: Request) -> List<Reply> uses nothing {
 // Returns an ending for every search, for when the connection closes.
 pub fn Session.endings(self, cause: Cause) -> List<Reply> {
   claim every name: Text { ending_count(result, name) == @open_count(name) }
+  claim every reply in result { @has_search_stopped_by(reply, cause) }
 
   var replies = List<Reply>()
   for _, stack in @stacks {
+    invariant every reply in replies { @has_search_stopped_by(reply, cause) }
     invariant every name: Text {
       ending_count(replies, name)
         == if _rest.has(outermost_name(name)) { 0 } else { @open_count(name) }

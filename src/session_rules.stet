@@ -104,3 +104,21 @@ spec fn are_stopped(replies: [Reply], stack: [Waiting], cause: Cause) -> Bool {
   replies.size == stack.size
     and every at, reply in replies { stops(reply, stack[stack.size - 1 - at], cause) }
 }
+
+spec fn Session.has_search_stopped_by(self, reply: Reply, cause: Cause) -> Bool {
+  reply is :stopped(name, _, _) and any waiting in @stack(name) { stops(reply, waiting, cause) }
+}
+
+// Whether the request cancels this search, or gives the result that it's waiting for.
+spec fn is_for(request: Request, waiting: Waiting) -> Bool {
+  match request {
+    :result(name, ticket, _) => name == waiting.name and ticket == waiting.ticket
+    :cancel(name) => name == waiting.name
+    :seek(_, _) | :ping => false
+  }
+}
+
+spec fn acts_on(reply: Reply, request: Request, waiting: Waiting) -> Bool {
+  if request is :cancel(_) { return stops(reply, waiting, :canceled) }
+  reply is :evaluate(name, _, _) | :found(name, _) | :failed(name, _) and name == waiting.name
+}
