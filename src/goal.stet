@@ -20,6 +20,12 @@ pub type Flaw =
   | bad_evaluation_count
 
 pub fn Terms.flaw(self) -> Flaw? {
+  claim (result is none)
+    == ([@target, @start, @low, @high, @tolerance].all(number => number.is_finite())
+      and @low <= @start <= @high
+      and @tolerance >= 0.0
+      and 1 <= @evaluations <= 1000)
+
   if not (@target.is_finite() and @start.is_finite() and @tolerance.is_finite()) {
     return :not_finite
   }

@@ -28,6 +28,7 @@ pub type Session {
   }
 
   claim every key, stack in @stacks { is_stack(key, stack) }
+  claim @stacks.size <= 1000
 
 pub fn Session.new() -> Session { Session {} }
 
@@ -116,6 +117,17 @@ pub fn Session.handle(edit self, request: Request) -> List<Reply> uses nothing {
     result.size == 1 and result[0] is not :stopped(_, _, _)
   }
 
+  // A call starts its search, or else is told truly why not and changes nothing.
+  claim if request is :seek(name, terms) {
+    match result[0] {
+      :evaluate(_, _, _) => true
+      :invalid(told, flaw) => told == name and terms.flaw() == flaw and identical(self, old self)
+      :refused(told, refusal) =>
+        told == name and (old self).has_grounds(name, refusal) and identical(self, old self)
+      else => false
+    }
+  }
+
   // A nested search starts at once, however many other searches are open.
   claim if request is :seek(name, terms) and terms.flaw() is none and (old self).can_nest(name) {
     result[0] is :evaluate(_, _, _)
@@ -189,6 +201,7 @@ fn Session.cancel(edit self, name: Str) -> List<Reply> {
 // Puts a search on top of its stack, and asks for its next evaluation.
 fn Session.ask(edit self, name: Str, take search: Search) -> Reply {
   proved require fits_on(@stack(name), name)
+  proved require @stacks.size < 1000 or @stack(name).size > 0
 
   @last_ticket += 1
   input = search.input

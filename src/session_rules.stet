@@ -59,11 +59,44 @@ spec fn Session.leads_to(self, request: Request, next: Waiting) -> Bool {
 }
 
 // Whether a search of this name may go on top of the stack.
-spec fn fits_on(stack: [Waiting], name: Str) -> Bool { name_count(stack, name) == 0 }
+spec fn fits_on(stack: [Waiting], name: Str) -> Bool {
+  stack.size < 16
+    and is_above(stack, stack.size, name)
+    and every waiting in stack { waiting.name != name }
+}
 
+// Whether the search just below this depth is the name's parent. At the bottom, it has to have
+// none.
+spec fn is_above(stack: [Waiting], depth: Int, name: Str) -> Bool {
+  if stack.get(depth - 1) is some(below) {
+    parent_name(name) == below.name
+  } else {
+    parent_name(name) is none
+  }
+}
+
+// Whether these searches belong under this key, each just once and nested in the one before it.
 spec fn is_stack(key: Str, stack: [Waiting]) -> Bool {
-  (every waiting in stack { outermost_name(waiting.name) == key })
-    and every name: Text { name_count(stack, name) <= 1 }
+  1 <= stack.size <= 16
+    and (every name: Text { name_count(stack, name) <= 1 })
+    and every depth, waiting in stack {
+      outermost_name(waiting.name) == key
+        and is_above(stack, depth, waiting.name)
+        and every below in 0..depth { stack[below].name != waiting.name }
+    }
+}
+
+spec fn Session.has_grounds(self, name: Str, refusal: Refusal) -> Bool {
+  stack = @stack(name)
+  match refusal {
+    :name_in_use => any waiting in stack { waiting.name == name }
+    :busy => parent_name(name) is none and @stacks.size == 1000
+    :no_parent => parent_name(name) is some(parent)
+      and every waiting in stack { waiting.name != parent }
+    :parent_busy => parent_name(name) is some(parent)
+      and any waiting in stack { parent_name(waiting.name) == parent }
+    :too_deep => stack.size == 16 and is_above(stack, 16, name)
+  }
 }
 
 spec fn name_count(stack: [Waiting], name: Str) -> Int {
