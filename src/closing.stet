@@ -8,7 +8,7 @@ import ./widening
 
 // Returns an input inside the crossing, or none if it can't be narrowed any further.
 pub fn next_input(goal: Goal, samples: [Sample], crossing: Crossing) -> F64? {
-  proved require are_within(samples, goal), are_in_order(samples)
+  proved require are_within(samples, goal), are_in_order(samples), crossing.fits(samples)
   claim if result is some(input) { is_available(goal, samples, input) }
 
   if crossing.error_count() > 0 { return next_among_errors(goal, samples, crossing) }
@@ -20,12 +20,16 @@ pub fn next_input(goal: Goal, samples: [Sample], crossing: Crossing) -> F64? {
 
 // Returns whether the crossing has been narrowed a long way, and now looks like a jump.
 pub fn looks_like_jump(goal: Goal, samples: [Sample], crossing: Crossing) -> Bool {
+  proved require crossing.fits(samples)
+
   crossing.span(samples).is_narrow(widening.first_step(goal))
     and estimate(goal.target, samples, crossing) is none
 }
 
 // Returns whether errors are spread all through the crossing, and reach almost to its ends.
 pub fn looks_blocked(samples: [Sample], crossing: Crossing) -> Bool {
+  proved require crossing.fits(samples)
+
   width = crossing.span(samples).width()
   for at in crossing.left..crossing.right {
     is_edge = at == crossing.left or at == crossing.right - 1
@@ -41,6 +45,8 @@ pub fn looks_blocked(samples: [Sample], crossing: Crossing) -> Bool {
 // aim through them, move one of the crossing's ends inward, and look in the widest gap. The aim
 // is a little off, because a formula may fail just where it meets the target.
 fn next_among_errors(goal: Goal, samples: [Sample], crossing: Crossing) -> F64? {
+  proved require crossing.fits(samples)
+
   edge = try wider(gap_after(samples, crossing.left), gap_after(samples, crossing.right - 1))
   inside = samples[crossing.left..crossing.right + 1]
   probe = match samples.size % 5 {
@@ -62,6 +68,8 @@ fn untried_near(samples: [Sample], guess: F64?) -> F64? {
 // Estimates where the formula meets the target, from the crossing's ends and a value beyond one of
 // them. Returns none unless those three look like part of a smooth curve.
 fn estimate(target: F64, samples: [Sample], crossing: Crossing) -> F64? {
+  proved require crossing.fits(samples)
+
   left = samples[crossing.left]
   right = samples[crossing.right]
   before = samples[..crossing.left].last_where(sample => sample.value is not none)

@@ -65,6 +65,8 @@ pub spec fn is_vacant(goal: Goal, samples: [Sample], gap: Gap) -> Bool {
 }
 
 pub fn gap_after(samples: [Sample], at: Int) -> Gap {
+  proved require 0 <= at < samples.size - 1
+
   Gap { low: samples[at].input, high: samples[at + 1].input }
 }
 
@@ -133,6 +135,8 @@ pub spec fn is_crossing(goal: Goal, samples: [Sample], crossing: Crossing) -> Bo
     and (a < goal.target) != (b < goal.target)
     and every at in crossing.left + 1..crossing.right { samples[at].value is none }
 }
+
+pub spec fn Crossing.fits(self, samples: [Sample]) -> Bool { 0 <= @left < @right < samples.size }
 
 pub fn Crossing.error_count(self) -> Int { @right - @left - 1 }
 

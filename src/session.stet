@@ -45,6 +45,9 @@ fn Session.stack(self, name: Str) -> [Waiting] { @stacks.get(outermost_name(name
 fn Session.depth_of(self, name: Str) -> Int? { @stack(name).find_where(each => each.name == name) }
 
 pub fn Session.handle(edit self, request: Request) -> List<Reply> uses nothing {
+  // A panic would close the connection with no endings, and an endless loop would hold up the rest.
+  claim never panics except [tickets_ran_out]
+  claim terminates
   claim result.size > 0
   claim every reply in result {
     if reply is :found(name, answer) { (old self).has_earned(request, name, answer) }
@@ -202,16 +205,45 @@ fn Session.cancel(edit self, name: Str) -> List<Reply> {
 fn Session.ask(edit self, name: Str, take search: Search) -> Reply {
   proved require fits_on(@stack(name), name)
   proved require @stacks.size < 1000 or @stack(name).size > 0
+  claim @last_ticket == old @last_ticket + 1 and @changes_only_stack(old self, name)
+  claim result is :evaluate(asked, ticket, input)
+    and asked == name
+    and ticket == @last_ticket
+    and input == (old search).input
+  claim identical(
+    @stack(name),
+    (old self).stack(name) + [Waiting { name, ticket: @last_ticket, search: old search }],
+  )
+  claim every other: Text {
+    @open_count(other) == (old self).open_count(other) + one_if(other == name)
+  }
 
-  @last_ticket += 1
+  @last_ticket = @last_ticket.checked_add(1) else tickets_ran_out()
   input = search.input
   @stacks.get_or_insert(outermost_name(name), [])
     .push(Waiting { name, ticket: @last_ticket, search })
   :evaluate(name, @last_ticket, input)
 }
 
+// At a million evaluations a second, this would take 290,000 years.
+fn tickets_ran_out() -> never { panic("the connection has used every ticket") }
+
 // Takes a search off its stack. Those nested in it end, since the evaluation they served is over.
 fn Session.remove(edit self, name: Str, depth: Int, edit replies: List<Reply>) -> Search {
+  proved require 0 <= depth < @stack(name).size,
+    @stack(name)[depth].name == name,
+    replies.is_empty()
+  spec before = (old self).stack(name)
+  claim identical(result, before[depth].search)
+  claim identical(@stack(name), before[..depth])
+  claim @changes_only_stack(old self, name) and @last_ticket == old @last_ticket
+  claim @stacks.size < 1000 or depth > 0
+  claim are_stopped(replies, before[depth + 1..], :abandoned)
+  claim every other: Text {
+    (old self).open_count(other)
+      == @open_count(other) + ending_count(replies, other) + one_if(other == name)
+  }
+
   edit stack = @stacks.get(outermost_name(name)) else panic("the search is open")
   replies.append(stop_all(stack.split_off(depth + 1), :abandoned))
   waiting = stack.remove(depth)

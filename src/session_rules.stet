@@ -106,13 +106,19 @@ spec fn name_count(stack: [Waiting], name: Str) -> Int {
 // This is 1 if a search of this name is open, and otherwise 0.
 spec fn Session.open_count(self, name: Str) -> Int { name_count(@stack(name), name) }
 
+spec fn one_if(condition: Bool) -> Int {
+  if condition { 1 } else { 0 }
+}
+
 spec fn start_count(request: Request, replies: [Reply], name: Str) -> Int {
-  if request is :seek(sought, _)
-      and sought == name
-      and replies.first() is some(:evaluate(_, _, _)) {
-    1
-  } else {
-    0
+  one_if(
+    request is :seek(sought, _) and sought == name and replies.first() is some(:evaluate(_, _, _))
+  )
+}
+
+spec fn Session.changes_only_stack(self, before: Session, name: Str) -> Bool {
+  every key: Text {
+    key == outermost_name(name) or identical(@stacks.get(key), before.stacks.get(key))
   }
 }
 
@@ -154,4 +160,14 @@ spec fn is_for(request: Request, waiting: Waiting) -> Bool {
 spec fn acts_on(reply: Reply, request: Request, waiting: Waiting) -> Bool {
   if request is :cancel(_) { return stops(reply, waiting, :canceled) }
   reply is :evaluate(name, _, _) | :found(name, _) | :failed(name, _) and name == waiting.name
+}
+
+// The claims share these two helpers with the code, so this says what they have to return.
+pub proof fn names_split_at_slashes(name: Str) {
+  claim not outermost_name(name).has('/')
+  claim name == outermost_name(name) or name.starts_with(outermost_name(name) + "/")
+  claim (parent_name(name) is none) == not name.has('/')
+  claim if parent_name(name) is some(parent) {
+    name.starts_with(parent + "/") and not name.bytes[parent.size + 1..].has('/')
+  }
 }

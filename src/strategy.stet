@@ -20,6 +20,7 @@ pub fn next_input(goal: Goal, samples: [Sample]) -> F64? {
   trapped = crossings(goal, samples)
     .filter(crossing => not closing.looks_blocked(samples, crossing))
     .sorted_by(crossing => crossing.miss(goal, samples))
+  prove every crossing in trapped { crossing.fits(samples) }
 
   // It takes some 40 evaluations to tell a jump from a steep rise, so that waits for widening,
   // which may trap a better crossing.
@@ -33,6 +34,7 @@ pub fn next_input(goal: Goal, samples: [Sample]) -> F64? {
 // Narrows the first of the crossings that still can be.
 fn close_in(goal: Goal, samples: [Sample], trapped: [Crossing]) -> F64? {
   proved require are_within(samples, goal), are_in_order(samples)
+  proved require every crossing in trapped { crossing.fits(samples) }
   claim if result is some(input) { is_available(goal, samples, input) }
 
   for crossing in trapped {
