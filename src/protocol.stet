@@ -33,6 +33,8 @@ pub type Cause = canceled | abandoned | timed_out | shutdown | bad_line | discon
 
 // Returns none if the line isn't a request.
 pub fn parse_request(line: [u8]) -> Request? {
+  claim never panics
+
   words = (try line.utf8()).words().list()
   match words {
     ["seek", name, ..] => :seek(try parse_name(name), try parse_terms(words[2..]))

@@ -146,6 +146,7 @@ pub fn Session.handle(edit self, request: Request) -> List<Reply> uses nothing {
 
 // Returns an ending for every search, for when the connection closes.
 pub fn Session.endings(self, cause: Cause) -> List<Reply> {
+  claim never panics
   claim every name: Text { ending_count(result, name) == @open_count(name) }
   claim every reply in result { @has_search_stopped_by(reply, cause) }
 

@@ -18,6 +18,10 @@ pub const options: listener.Options = listener.Options {
 const max_unread_input = max_stacks * protocol.max_line_size
 
 pub fn handle_connection(edit connection: listener.Connection) {
+  // The closing endings are given at most once, and no search moves after them.
+  claim Session.endings.calls.size <= 1
+  claim before Session.handle(_, _) { Session.endings never called }
+
   var session = Session()
   answer_requests(edit connection, edit session) catch reason {
     if cause_of(reason) is some(cause) {
@@ -33,6 +37,12 @@ pub fn handle_connection(edit connection: listener.Connection) {
 
 // Returns at the first line that isn't a request.
 fn answer_requests(edit connection: listener.Connection, edit session: Session) {
+  // A reply that holds an ending can't be dropped, since each is sent before the next line is read.
+  claim before listener.Connection.read_line(_, _) { send.calls.size == Session.handle.calls.size }
+  claim before send(_, text) {
+    last Session.handle(_, _) returned replies and text == protocol.lines(replies)
+  }
+
   loop {
     connection.mark_idle()
     request = protocol.parse_request(connection.read_line(protocol.max_line_size)) else return
