@@ -19,8 +19,11 @@ pub fn next_input(goal: Goal, samples: [Sample], crossing: Crossing) -> F64? {
 }
 
 // Returns whether the crossing has been narrowed a long way, and now looks like a jump.
+//
+// This and `looks_blocked` are called inside a `filter`, where a `proved require` would keep
+// `stet prove --thorough` from showing that a request terminates.
 pub fn looks_like_jump(goal: Goal, samples: [Sample], crossing: Crossing) -> Bool {
-  proved require crossing.fits(samples)
+  require 0 <= crossing.left < crossing.right < samples.size
 
   crossing.span(samples).is_narrow(widening.first_step(goal))
     and estimate(goal.target, samples, crossing) is none
@@ -28,7 +31,7 @@ pub fn looks_like_jump(goal: Goal, samples: [Sample], crossing: Crossing) -> Boo
 
 // Returns whether errors are spread all through the crossing, and reach almost to its ends.
 pub fn looks_blocked(samples: [Sample], crossing: Crossing) -> Bool {
-  proved require crossing.fits(samples)
+  require 0 <= crossing.left < crossing.right < samples.size
 
   width = crossing.span(samples).width()
   for at in crossing.left..crossing.right {

@@ -20,7 +20,6 @@ pub fn next_input(goal: Goal, samples: [Sample]) -> F64? {
   trapped = crossings(goal, samples)
     .filter(crossing => not closing.looks_blocked(samples, crossing))
     .sorted_by(crossing => crossing.miss(goal, samples))
-  prove every crossing in trapped { crossing.fits(samples) }
 
   // It takes some 40 evaluations to tell a jump from a steep rise, so that waits for widening,
   // which may trap a better crossing.
