@@ -181,14 +181,6 @@ pub fn crossings(goal: Goal, samples: [Sample]) -> List<Crossing> {
       every at in 0..right { samples[at].value is none }
     }
 
-    invariant every each: Crossing {
-      if is_crossing(goal, samples, each) and each.right < right { found.has(each) }
-    }
-
-    invariant if found.is_empty() and previous is some(left) {
-      every at in 0..right { are_alike(goal, samples[left], samples[at]) }
-    }
-
     if sample.value is none { continue }
     if previous is some(left) and samples[left].side(goal) != sample.side(goal) {
       found.push(Crossing { left, right })

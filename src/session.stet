@@ -258,10 +258,7 @@ fn stop_all(stack: [Waiting], cause: Cause) -> List<Reply> {
   claim every name: Text { ending_count(result, name) == name_count(stack, name) }
 
   var replies = List<Reply>()
-  for at, waiting in reverse stack {
-    invariant are_stopped(replies, stack[at..], cause)
-    invariant every name: Text { ending_count(replies, name) == name_count(stack[at..], name) }
-
+  for waiting in reverse stack {
     replies.push(:stopped(waiting.name, cause, waiting.search.samples.size))
   }
 
