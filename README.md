@@ -96,19 +96,25 @@ The first five go on with `closest=X value=Y`, the evaluation that came nearest 
 
 ## What's proved
 These hold for every request, from the moment that it has been parsed until its replies are turned into text.
-- `found` only names the input that was asked for under the request's ticket, with the result that the caller gave, and that result is within the tolerance. So a jump never counts. A search that's given a finite result within the tolerance always succeeds.
-- Every `try` is within its search's limits, and no search asks for more evaluations than it was allowed.
-- Tickets are never reused on a connection, and a result whose ticket isn't awaited changes nothing.
-- Handling a request never waits, and gives at least one reply. A nested search with valid terms and a free name starts at once, however many others are open, if its parent has no other and is less than 16 deep.
-- Going by the results that a search has recorded, `from` and `to` are on opposite sides of the target, and `all_errors` is given exactly when no input had a value. Recording them is only tested.
+- **Answers.** `found` only names the input that was asked for under the request's ticket, with the result that the caller gave, and that result is within the tolerance. So a jump never counts. A search that's given a finite result within the tolerance always succeeds.
+- **Limits.** Every `try` is within its search's limits. No search asks for more evaluations than it was allowed, or for the same input twice.
+- **Diagnoses.** A search records each input that it asked for with the result that the caller gave. The first six diagnoses mean what the table above says, of exactly those results. `closest` is the closest, and of several crossings, the one that came nearest the target is described. Distances from the target are measured in floats, so two can tie by rounding.
+- **No giving up.** A search gets one of those six only when its evaluations have run out, or every float within its limits has been tried.
+- **One ending.** A search opens only by its own `seek`, and closes only with an ending, which it gets once. It's `canceled` only by its own `cancel`, and `abandoned` exactly when a search that it's nested in is answered or canceled. The endings for a closing connection have one for each open search, and no request is handled after them. Every ending's `evaluations` is the number of results that its search was given.
+- **Tickets.** They're never reused on a connection. A result is acted on if its search is waiting for that ticket. Any other is `ignored`, and changes nothing.
+- **Refusals.** A `seek` starts its search unless its terms are impossible, or the grounds that `refused` gives are true. A refusal changes nothing. A nested search with valid terms and a free name starts at once, however many others are open, if its parent has no other and is less than 16 deep.
+- **No waiting.** Handling a request never waits, always finishes, and gives at least one reply. It can't panic, short of using 2^63 tickets or running out of memory. Its replies are passed on for sending before the next line is read.
+
+Parsing a line can't panic either.
 
 ## What's only tested
 - That a search finds an answer, and how soon. No method can promise that for every formula, and a narrow peak with no slope leading to it may be missed. Smooth formulas usually take 5 to 20 evaluations.
-- The rest of what each diagnosis says, that each search ends exactly once, and that no input is tried twice.
-- Reading and writing lines, checking terms, splitting names at `/`, timeouts and shutdown.
+- What a line is parsed as, the words and numbers of each reply, and which flaw is named when terms are impossible.
+- Sending, and all that closes a connection: a bad line, a timeout, a disconnect, a shutdown, and a caller that stops reading. That includes whether the closing endings are sent, and the cause that they give.
+- That a full server says `bye server_full` at once, and goes on serving those who are connected. test/full.py fills the built server.
 - The largest sizes, over real sockets, in test/load.py.
 
-Indexes and counts are checked at run time. A failed check would close that one connection.
+Running out of memory is neither proved against nor tested. Each connection's limit of 512 MiB is checked at run time, and one that passes it is closed with no endings.
 
 ## The code
 | In src/ | |
@@ -117,5 +123,6 @@ Indexes and counts are checked at run time. A failed check would close that one 
 | protocol | Requests and replies, and their lines |
 | session | A connection's searches: tickets, nesting and quotas |
 | goal, search, diagnosis | One search, and how it ends |
+| session_rules, truth | The terms of the claims about a session, and what makes a diagnosis true. Neither runs. |
 | strategy | Which input to try next, by widening, closing or exploring |
 | samples, between | What those three share: gaps, crossings and splitting a range of floats |

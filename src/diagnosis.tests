@@ -24,3 +24,7 @@ test "a crossing is as near as its nearer end, however far the other is" {
 test "a near result that isn't at a crossing doesn't choose one" {
   expect reason_after([4.9, 1.0, 9.0, 7.0, 3.0]) == :still_closing(Gap { low: 3.0, high: 4.0 })
 }
+
+test "in a tie, the lowest crossing is described" {
+  expect reason_after([4.0, 6.0, 4.0, 6.0]) == :still_closing(Gap { low: 0.0, high: 1.0 })
+}
