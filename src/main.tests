@@ -202,6 +202,19 @@ test "a caller that has stopped reading delays a shutdown by at most four second
   })
 }
 
+test "a caller that doesn't read its endings delays a shutdown by at most four seconds"
+    with scenarios {
+  with_server(() => {
+    socket = connect()
+    expect Net.write(socket, longest_calls(1000)) is :sent
+    expect read_replies(socket).0.count("try ") == 1000
+    since = checkpoint()
+    send_sigterm()
+    expect since.exit_codes() == [0]
+    expect checkpoint().at - since.at <= 4000
+  })
+}
+
 // The caller may have been about to send `value p 1 0.5`.
 test "a result that's cut off by a disconnect isn't taken" with scenarios {
   with_server(() => {
