@@ -215,6 +215,31 @@ test "a caller that doesn't read its endings delays a shutdown by at most four s
   })
 }
 
+type LastAct = nothing | half_line | bad_line | long_line | hang_up | time_out
+
+test "a shutdown takes at most four seconds, whatever a caller was doing" with scenarios {
+  (calls, reads_tries, act) = (each(1, 200), each(true, false), each(LastAct.all))
+  with_server(() => {
+    socket = connect()
+    expect Net.write(socket, longest_calls(calls)) is :sent
+    if reads_tries { expect read_replies(socket).0.count("try ") == calls }
+    match act {
+      :nothing => {}
+      :half_line => expect Net.write(socket, "pi") is :sent
+      :bad_line => expect Net.write(socket, "hello\n") is :sent
+      :long_line => expect Net.write(socket, "x".repeat(3000)) is :sent
+      :hang_up => Net.shutdown(socket)
+      :time_out => wait(10m)
+    }
+
+    wait(1s)
+    since = checkpoint()
+    send_sigterm()
+    expect since.exit_codes() == [0]
+    expect checkpoint().at - since.at <= 4000
+  })
+}
+
 // The caller may have been about to send `value p 1 0.5`.
 test "a result that's cut off by a disconnect isn't taken" with scenarios {
   with_server(() => {
