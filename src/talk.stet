@@ -5,9 +5,11 @@ import server/listener
 import ./protocol { Cause }
 import ./session { Session, max_stacks }
 
+const shutdown_limit = 4s
+
 pub const options: listener.Options = listener.Options {
   idle_timeout: 10m,  // An evaluation may recalculate a large workbook.
-  shutdown_timeout: 4s,
+  shutdown_timeout: shutdown_limit,
   files_per_connection: 0,
   memory_per_connection: 256 << 10,
   // enough for every quota at once
@@ -68,4 +70,11 @@ table cause_of(reason: listener.EndReason) -> Cause? {
 // The listener calls this whenever a connection ends, unless handle_connection returned normally.
 pub fn send_goodbye(socket: net.Conn, reason: listener.EndReason) {
   if cause_of(reason) is some(cause) { _ = Net.write(socket, protocol.goodbye(cause)) }
+}
+
+// The listener's own limit doesn't cover a cleanup, where a caller that has stopped reading can
+// hold up its endings. This is canceled once every connection has ended.
+pub fn watch_for_shutdown() {
+  if Signal.wait_for_term() is not :stop { return }
+  if tasks.sleep(shutdown_limit - 200ms) is :woke { tasks.quit(0) }
 }
