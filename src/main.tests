@@ -103,6 +103,17 @@ test "a shutdown ends each search with a diagnosis, without waiting for the call
   })
 }
 
+test "a shutdown doesn't wait for the rest of a line" with scenarios {
+  with_server(() => {
+    open_nested_searches()
+    expect send("a", "value p/q 2 0") == ""
+    since = checkpoint()
+    send_sigterm()
+    expect checkpoint().at - since.at < 1000
+    expect_closed_by("shutdown", "")
+  })
+}
+
 test "a caller that sends a thousand long calls before it reads isn't blocked" with scenarios {
   with_server(() => {
     calls = List.filled_by(1000, i => "seek {i.zero_pad(1024)} {terms}\n")
