@@ -251,6 +251,25 @@ test "a shutdown takes at most four seconds, whatever a caller was doing" with s
   })
 }
 
+// With 200 calls, the replies back up, and requests are still waiting when the shutdown begins.
+test "a shutdown ends every search at once, however far ahead its caller is" with scenarios {
+  (calls, unfinished) = (each(1, 200), each("", "p", "seek last {terms}"))
+  with_server(() => {
+    socket = connect()
+    expect Net.write(socket, longest_calls(calls) + unfinished) is :sent
+    wait(1s)
+    (_, (replies, is_open)) = tasks.all(send_sigterm, () => {
+      wait(100ms)
+      read_replies(socket)
+    })
+
+    started = replies.count("try ")
+    expect not is_open and replies.ends_with("bye shutdown\n")
+    expect replies.count(" shutdown evaluations=0\n") == started
+    expect 1 <= started < 200
+  })
+}
+
 // The caller may have been about to send `value p 1 0.5`.
 test "a result that's cut off by a disconnect isn't taken" with scenarios {
   with_server(() => {
