@@ -280,3 +280,27 @@ test "a result that's cut off by a disconnect isn't taken" with scenarios {
       == ("try p 1 1\nfailed p disconnected evaluations=0\nbye disconnected\n", false)
   })
 }
+
+test "a caller that hasn't finished a first line gives way on a full server" with scenarios {
+  begun = each("", "se")
+  scenarios.run(main_with_two_slots, () => {
+    expect send("a", "seek p {terms}\n") == "try p 1 1\n"
+    socket = connect()
+    expect Net.write(socket, begun) is :sent
+    wait(10s)
+    expect send("b", "ping\n") == "pong\n"
+    expect not read_replies(socket).1
+    expect send("a", "value p 1 0\n") == "found p input=1 value=0 evaluations=1\n"
+  })
+}
+
+test "ten silent minutes in mid-line end each search with a diagnosis" with scenarios {
+  with_server(() => {
+    open_nested_searches()
+    expect send("a", "value p/q 2 0") == ""
+    wait(9m)
+    expect send("a", "") == ""
+    wait(1m)
+    expect_closed_by("timed_out", "")
+  })
+}

@@ -6,6 +6,7 @@ import ./protocol { Cause }
 import ./session { Session, max_stacks }
 
 const shutdown_limit = 4s
+const shutdown_began = tasks.Notify.new()
 
 pub const options: listener.Options = listener.Options {
   idle_timeout: 10m,  // An evaluation may recalculate a large workbook.
@@ -40,16 +41,27 @@ pub fn handle_connection(edit connection: listener.Connection) {
 // Returns at the first line that isn't a request.
 fn answer_requests(edit connection: listener.Connection, edit session: Session) {
   // A reply that holds an ending can't be dropped, since each is sent before the next line is read.
-  claim before listener.Connection.read_line(_, _) { send.calls.size == Session.handle.calls.size }
+  claim before listener.Connection.read_line_or(_, _, _, _) {
+    send.calls.size == Session.handle.calls.size
+  }
+
   claim before send(_, text) {
     last Session.handle(_, _) returned replies and text == protocol.lines(replies)
   }
 
   loop {
-    connection.mark_idle()
-    request = protocol.parse_request(connection.read_line(protocol.max_line_size)) else return
+    request = protocol.parse_request(next_line(edit connection)) else return
     send(edit connection, protocol.lines(session.handle(request)))
   }
+}
+
+// In a shutdown, a plain read would go on for as long as the caller had begun another line, and use
+// up the time for sending the endings.
+fn next_line(edit connection: listener.Connection) -> List<u8> {
+  connection.mark_idle()
+  if listener.is_stopping() { fail listener.EndReason.draining }
+  connection.read_line_or(protocol.max_line_size, shutdown_began, () => listener.is_stopping())
+    else fail listener.EndReason.draining
 }
 
 fn send(edit connection: listener.Connection, text: Str) {
@@ -72,9 +84,12 @@ pub fn send_goodbye(socket: net.Conn, reason: listener.EndReason) {
   if cause_of(reason) is some(cause) { _ = Net.write(socket, protocol.goodbye(cause)) }
 }
 
-// The listener's own limit doesn't cover a cleanup, where a caller that has stopped reading can
-// hold up its endings. This is canceled once every connection has ended.
+// Runs in the background, and is canceled once every connection has ended.
 pub fn watch_for_shutdown() {
   if Signal.wait_for_term() is not :stop { return }
+  shutdown_began.wake_all()
+
+  // The listener's own limit doesn't cover a cleanup, where a caller that has stopped reading can
+  // hold up its endings.
   if tasks.sleep(shutdown_limit - 200ms) is :woke { tasks.quit(0) }
 }
