@@ -181,6 +181,17 @@ test "a caller may send 2 MB ahead, and leave the replies unread for under a min
   })
 }
 
+test "a caller may spend two minutes on an evaluation while other tries are backed up"
+    with scenarios {
+  with_server(() => {
+    socket = connect()
+    expect Net.write(socket, longest_calls(1000)) is :sent
+    wait(2m)
+    expect Net.write(socket, "value {0.zero_pad(1024)} 1 0\n") is :sent
+    expect read_replies(socket).0.ends_with(" input=1 value=0 evaluations=1\n")
+  })
+}
+
 test "a caller that's much more than 2 MB ahead has to wait" with scenarios {
   with_server(() => {
     expect tasks.limit_waits(30s, () => Net.write(connect(), longest_calls(1500))) is :timed_out
