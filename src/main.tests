@@ -192,6 +192,20 @@ test "a caller may spend two minutes on an evaluation while other tries are back
   })
 }
 
+test "a pause of under ten minutes costs no reply, however many are unread" with scenarios {
+  (calls, pause, hangs_up) = (each(1, 200), each(61s, 599s), each(false, true))
+  with_server(() => {
+    socket = connect()
+    expect Net.write(socket, longest_calls(calls)) is :sent
+    if hangs_up { Net.shutdown(socket) }
+    wait(pause)
+    if not hangs_up { Net.shutdown(socket) }
+    replies = read_replies(socket).0
+    expect replies.count("try ") == calls
+    expect replies.count(" disconnected evaluations=0\n") == calls
+  })
+}
+
 test "a caller that's much more than 2 MB ahead has to wait" with scenarios {
   with_server(() => {
     expect tasks.limit_waits(30s, () => Net.write(connect(), longest_calls(1500))) is :timed_out
