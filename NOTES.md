@@ -22,4 +22,4 @@
 - A shutdown ends open searches at once, and doesn't wait for them to finish. Requests that it hasn't handled by then get no reply. A caller that has stopped reading delays it by at most four seconds, and may find its last line cut off.
 - A last line with no newline isn't a request, since it may have been cut off.
 - No diagnosis can be sent if the connection is reset, or is ended because the caller has stopped reading or the server is out of memory.
-- A caller may send about 2 MB of requests ahead of the replies that it has read. One that reads nothing for a minute while replies are backed up is disconnected.
+- A caller may send about 2 MB of requests ahead of the replies that it has read. While replies are backed up, it's disconnected if it reads nothing for ten minutes, whatever it sends. Its system may report reading only every 360 KB or so.

@@ -170,12 +170,12 @@ fn longest_calls(count: Int) -> Text {
   List.filled_by(count, i => "seek {i.zero_pad(1024)} {terms}".pad_end(2048) + "\n").join("")
 }
 
-test "a caller may send 2 MB ahead, and leave the replies unread for under a minute"
+test "a caller may send 2 MB ahead, and leave the replies unread for under ten minutes"
     with scenarios {
   with_server(() => {
     socket = connect()
     expect tasks.limit_waits(1s, () => Net.write(socket, longest_calls(1000))) is :sent
-    wait(55s)
+    wait(595s)
     replies = List.filled_by(1000, i => "try {i.zero_pad(1024)} {i + 1} 1\n")
     expect read_replies(socket) == (replies.join(""), true)
   })
@@ -212,12 +212,12 @@ test "a caller that's much more than 2 MB ahead has to wait" with scenarios {
   })
 }
 
-test "a caller that reads nothing for a minute is disconnected, and holds up no other"
+test "a caller that reads nothing for ten minutes is disconnected, and holds up no other"
     with scenarios {
   with_server(() => {
     socket = connect()
     expect Net.write(socket, longest_calls(1000)) is :sent
-    wait(30s)
+    wait(570s)
     expect send("other", "seek p {terms}\n") == "try p 1 1\n"
     wait(35s)
     (replies, is_open) = read_replies(socket)

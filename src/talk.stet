@@ -5,11 +5,13 @@ import server/listener
 import ./protocol { Cause }
 import ./session { Session, max_stacks }
 
+const longest_pause = 10m  // An evaluation may recalculate a large workbook.
 const shutdown_limit = 4s
 const shutdown_began = tasks.Notify.new()
 
 pub const options: listener.Options = listener.Options {
-  idle_timeout: 10m,  // An evaluation may recalculate a large workbook.
+  idle_timeout: longest_pause,
+  write_timeout: longest_pause,  // A caller that's evaluating isn't reading either.
   shutdown_timeout: shutdown_limit,
   files_per_connection: 0,
   memory_per_connection: 256 << 10,
