@@ -26,6 +26,16 @@ test "a bad line closes the connection" with scenarios {
   })
 }
 
+test "a result that's too large for a float is an error, and ends no search" with scenarios {
+  with_server(() => {
+    expect send("a", "seek p {terms}\nseek q {terms}\n") == "try p 1 1\ntry q 2 1\n"
+
+    // This is the largest float, printed to a spreadsheet's 15 digits.
+    expect send("a", "value p 1 1.79769313486232E+308\n") == "try p 3 1.1\n"
+    expect send("a", "value q 2 0\n") == "found q input=1 value=0 evaluations=1\n"
+  })
+}
+
 test "callers that use the same name at the same time have their own searches" with scenarios {
   with_server(() => {
     endings = simulate(only: [], () => tasks.map_index(3, i => {
