@@ -98,3 +98,11 @@ fn numbers_in(reply: Reply) -> List<F64> {
 test "a number that's too large for a float is an error" {
   expect parse_request(each("value a 7 1e999", "seek a tolerance=1e999 {required}")) is none
 }
+
+test "any decimal number makes a request" (digits: u64, exponent: i16, is_negative: Bool) {
+  number = "{if is_negative { "-" } else { "" }}{digits}e{exponent}"
+  expected = number.to_float() else if is_negative { -F64.infinity() } else { F64.infinity() }
+  expect parse_request("value a 7 {number}") == :result("a", 7, expected)
+  expect parse_request("seek a tolerance={number} {required}") is some(:seek(_, terms))
+    and terms.tolerance == expected
+}
