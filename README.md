@@ -59,7 +59,7 @@ Each message is a line of words, of at most 2,048 bytes. Numbers are 64-bit floa
 | The caller sends | To |
 |-|-|
 | `seek NAME target=T start=S low=L high=H` | Start a search from S, among the inputs from L to H inclusive. It may add `tolerance=E`, how far a result may be from T (1e-6 by default), and `evaluations=N`, from 1 to 1,000 (200 by default). The terms come in any order. |
-| `value NAME TICKET Y` | Give the result of a `try`. `nan` and `inf` count as errors. |
+| `value NAME TICKET Y` | Give the result of a `try`. `nan` and `inf` count as errors, and so does a number that's too large for a float. |
 | `error NAME TICKET` | Say that the formula failed at that input. This uses up an evaluation too. |
 | `cancel NAME` | End a search. |
 | `ping` | Get `pong`. A connection is closed after ten silent minutes. |

@@ -52,7 +52,26 @@ fn parse_name(word: Str) -> Text? {
   if word.split('/').any(part => part.is_empty()) { none } else { word }
 }
 
-fn parse_number(word: Str) -> F64? { word.to_float() else word.to_inf_or_nan() }
+// A number that's too large for a float is an infinity, so that an overflow in one formula doesn't
+// close the connection on every search.
+fn parse_number(word: Str) -> F64? {
+  word.parse_float() catch error {
+    match error {
+      :too_large => if word.starts_with("-") { -F64.infinity() } else { F64.infinity() }
+      :malformed => try word.to_inf_or_nan()
+    }
+  }
+}
+
+// A count that's too large for an Int is refused like any other that's out of range.
+fn parse_count(word: Str) -> Int? {
+  word.parse_int() catch error {
+    match error {
+      :too_large => Int.max_value()
+      :malformed => return none
+    }
+  }
+}
 
 // An unknown or repeated key is an error, so that a misspelled limit is never replaced by a
 // default.
@@ -70,7 +89,7 @@ fn parse_terms(words: [Str]) -> Terms? {
       "low" => low = try parse_number(text)
       "high" => high = try parse_number(text)
       "tolerance" => tolerance = try parse_number(text)
-      "evaluations" => evaluations = try text.to_int()
+      "evaluations" => evaluations = try parse_count(text)
       else => return none
     }
   }

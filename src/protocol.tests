@@ -95,8 +95,13 @@ fn numbers_in(reply: Reply) -> List<F64> {
   reply.line().words().filter_map(word => word.cut('=').1?.to_float())
 }
 
-test "a number that's too large for a float is an error" {
-  expect parse_request(each("value a 7 1e999", "seek a tolerance=1e999 {required}")) is none
+test "a call with a number that's too large has a flaw" {
+  (term, flaw) = each(
+    ("tolerance=1e999", Flaw.not_finite),
+    ("evaluations=18446744073709551615", Flaw.bad_evaluation_count),
+    ("evaluations=-18446744073709551615", Flaw.bad_evaluation_count),
+  )
+  expect parse_request("seek a {term} {required}") is some(:seek(_, terms)) and terms.flaw() == flaw
 }
 
 test "any decimal number makes a request" (digits: u64, exponent: i16, is_negative: Bool) {
