@@ -203,6 +203,11 @@ test "two crossings that widening stepped over are found" {
   expect end is :found(answer) and answer.evaluations <= 40
 }
 
+test "a slope is followed even where the results are tiny beside the target" {
+  end = run(Terms { ..usual, target: 0.5 }, x => (-(x - 150.0).powi(2) / 8.0).exp()).end
+  expect end is :found(answer) and answer.evaluations <= 60
+}
+
 test "a root just before the formula begins to fail is found" {
   expect_root(Terms { ..usual, start: 10.0, target: 0.01 }, 3.0001, 120, x => (x - 3.0).sqrt())
   expect_root(Terms { ..usual, start: 10.0, target: -20.0 }, 2.06115e-9, 80, x => x.ln())

@@ -76,6 +76,11 @@ test "the caller is told why each kind of formula had no answer" {
   expect ending(terms, _ => F64.infinity()) == "failed a all_errors evaluations=200\n"
 }
 
+test "the closest result is named even when the target dwarfs them all" {
+  expect ending("target=1e20 start=10 low=0 high=100", x => x)
+    == "failed a no_crossing closest=100 value=100 evaluations=200\n"
+}
+
 test "a search nests in one that's open, one at a time" {
   var session = Session()
   expect session.say("seek a/b {terms}") == "refused a/b no_parent\n"
