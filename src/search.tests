@@ -48,6 +48,9 @@ fn expect_true(diagnosis: Diagnosis, terms: Terms, tried: [F64], values: [(F64, 
   if diagnosis.closest is some(Sample { input, value: some(value), .. }) {
     expect values.has((input, value))
     expect values.all(((_, other)) => (other - terms.target).abs() >= (value - terms.target).abs())
+    expect not values.any(
+      ((_, other)) => min(value, terms.target) < other < max(value, terms.target)
+    )
   }
 
   under = values.filter(((_, value)) => value < terms.target).map(((input, _)) => input)

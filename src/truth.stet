@@ -35,11 +35,13 @@ pub spec fn are_all_errors(samples: [Sample]) -> Bool {
   every sample in samples { sample.value is none }
 }
 
-// Whether `a` has a value, and `b` has none that's nearer the target.
+// Whether `a` has a value, and `b` has none that's nearer the target. Distances can tie by
+// rounding, so it also says that `b` isn't on the way from `a` to the target.
 pub spec fn is_as_near(goal: Goal, a: Sample, b: Sample) -> Bool {
   a.value is some(near)
     and if b.value is some(far) {
       (near - goal.target).abs() <= (far - goal.target).abs()
+        and not (near < far < goal.target or goal.target < far < near)
     } else {
       true
     }
