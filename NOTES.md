@@ -16,7 +16,7 @@
 ## Other rules
 - If several inputs meet the target, the answer is the first that's found, which may not be the nearest to the start.
 - If there are several crossings, a diagnosis describes the one whose result came nearest the target.
-- The tolerance is tested in 64-bit floats, as `abs(value - target) <= tolerance`. Nearness to the target is measured in the same way, and in a tie a diagnosis takes the lowest input.
+- The tolerance is tested in 64-bit floats, as `abs(value - target) <= tolerance`. Results on opposite sides of the target are compared for nearness in the same way, and those on one side exactly. In a tie, a diagnosis takes the lowest input.
 - One evaluation has no time limit. A search stays open as long as its connection does.
 - A line that isn't a request closes the connection. That includes an empty line, an unknown or repeated term, and a name that has an empty part or is too long, even if it's a nested search's.
 - A shutdown ends open searches at once, and doesn't wait for them to finish. Requests that it hasn't handled by then get no reply. A caller that has stopped reading delays it by at most four seconds, and may find its last line cut off.

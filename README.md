@@ -98,7 +98,7 @@ The first five go on with `closest=X value=Y`, the evaluation that came nearest 
 These hold for every request, from the moment that it has been parsed until its replies are turned into text.
 - **Answers.** `found` only names the input that was asked for under the request's ticket, with the result that the caller gave, and that result is within the tolerance. So a jump never counts. A search that's given a finite result within the tolerance always succeeds.
 - **Limits.** Every `try` is within its search's limits. No search asks for more evaluations than it was allowed, or for the same input twice.
-- **Diagnoses.** A search records each input that it asked for with the result that the caller gave. The first six diagnoses mean what the table above says, of exactly those results. `closest` is the closest, and of several crossings, the one that came nearest the target is described. Distances from the target are measured in floats, so two can tie by rounding.
+- **Diagnoses.** A search records each input that it asked for with the result that the caller gave. The first six diagnoses mean what the table above says, of exactly those results. `closest` is the closest, and of several crossings, the one that came nearest the target is described. Results on opposite sides of the target can tie by rounding, but no result lies between `closest`'s and the target.
 - **No giving up.** A search gets one of those six only when its evaluations have run out, or every float within its limits has been tried.
 - **One ending.** A search opens only by its own `seek`, and closes only with an ending, which it gets once. It's `canceled` only by its own `cancel`, and `abandoned` exactly when a search that it's nested in is answered or canceled. The endings for a closing connection have one for each open search, and no request is handled after them. Every ending's `evaluations` is the number of results that its search was given.
 - **Tickets.** They're never reused on a connection. A result is acted on if its search is waiting for that ticket. Any other is `ignored`, and changes nothing.

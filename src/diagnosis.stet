@@ -1,9 +1,12 @@
 // Says why a search ended with no answer. It states only what the samples show.
 import ./goal { Goal }
 import ./samples {
-  Crossing, Gap, Sample, all_miss, are_in_order, are_within, crossings, is_crossing, is_exhausted,
+  Crossing, Gap, Sample, all_miss, are_in_order, are_within, crossings, find_nearest, is_crossing,
+  is_exhausted,
 }
-import ./truth { applies, are_all_errors, cross, is_nearest_crossing, is_true, none_is_nearer }
+import ./truth {
+  applies, are_all_errors, cross, is_as_near, is_nearest_crossing, is_true, none_is_nearer,
+}
 
 // Where a reason has a Gap, the results at its ends are on opposite sides of the target.
 pub type Reason =
@@ -28,7 +31,7 @@ pub fn diagnose(goal: Goal, samples: [Sample]) -> Diagnosis {
   values = samples.filter(sample => sample.value is not none)
   Diagnosis {
     reason: if values.is_empty() { :all_errors } else { reason_for(goal, samples) },
-    closest: values.min_by(sample => sample.miss(goal)),
+    closest: find_nearest(goal, values).map(at => values[at]),
     evaluations: samples.size,
   }
 }
@@ -40,8 +43,16 @@ fn reason_for(goal: Goal, samples: [Sample]) -> Reason {
   proved require not are_all_errors(samples)
   claim applies(result, goal, samples)
 
-  if crossings(goal, samples).min_by(each => each.miss(goal, samples)) is some(crossing) {
-    proof nearest_by_position(goal, samples, crossing)
+  all = crossings(goal, samples)
+  ends = List.filled_by(all.size * 2, at => all[at / 2].end(samples, at % 2 == 0))
+  if find_nearest(goal, ends) is some(at) {
+    crossing = all[at / 2]
+    prove every i in 0..all.size {
+      identical(ends[2 * i], samples[all[i].left])
+        and identical(ends[2 * i + 1], samples[all[i].right])
+    }
+
+    proof nearest_by_position(goal, samples, crossing, ends[at])
     span = crossing.span(samples)
     if crossing.error_count() > 0 { return :errors_at_crossing(span) }
     return if span.is_empty() { :jump(span) } else { :still_closing(span) }
@@ -53,10 +64,13 @@ fn reason_for(goal: Goal, samples: [Sample]) -> Reason {
 }
 
 // The code finds a crossing by its positions in the list, and a caller by its inputs.
-proof fn nearest_by_position(goal: Goal, samples: [Sample], best: Crossing) {
+proof fn nearest_by_position(goal: Goal, samples: [Sample], best: Crossing, end: Sample) {
   require are_in_order(samples), all_miss(samples, goal), is_crossing(goal, samples, best)
+  require identical(end, samples[best.left]) or identical(end, samples[best.right])
   require every other: Crossing {
-    if is_crossing(goal, samples, other) { best.miss(goal, samples) <= other.miss(goal, samples) }
+    if is_crossing(goal, samples, other) {
+      not samples[other.left].is_nearer(end, goal) and not samples[other.right].is_nearer(end, goal)
+    }
   }
 
   claim is_nearest_crossing(best.span(samples), goal, samples)
@@ -66,6 +80,14 @@ proof fn nearest_by_position(goal: Goal, samples: [Sample], best: Crossing) {
     every right in 0..samples.size {
       if cross(goal, samples, samples[left], samples[right]) {
         is_crossing(goal, samples, Crossing { left, right })
+      }
+    }
+  }
+
+  prove every left in 0..samples.size {
+    every right in 0..samples.size {
+      if cross(goal, samples, samples[left], samples[right]) {
+        is_as_near(goal, end, samples[left]) and is_as_near(goal, end, samples[right])
       }
     }
   }

@@ -25,6 +25,10 @@ test "a near result that isn't at a crossing doesn't choose one" {
   expect reason_after([4.9, 1.0, 9.0, 7.0, 3.0]) == :still_closing(Gap { low: 3.0, high: 4.0 })
 }
 
+test "crossings whose distances round to the same float are told apart" {
+  expect reason_after([1e-30, 1e9, 1e-20]) == :still_closing(Gap { low: 1.0, high: 2.0 })
+}
+
 test "in a tie, the lowest crossing is described" {
   expect reason_after([4.0, 6.0, 4.0, 6.0]) == :still_closing(Gap { low: 0.0, high: 1.0 })
 }

@@ -2,7 +2,8 @@
 import ./between
 import ./goal { Goal }
 import ./samples {
-  Gap, Sample, are_in_order, are_within, best_gap, has_no_gaps, is_available, is_vacant, wider,
+  Gap, Sample, are_in_order, are_within, best_gap, find_nearest, has_no_gaps, is_available,
+  is_vacant, wider,
 }
 import ./widening
 
@@ -37,12 +38,12 @@ data Dip { at: Int, gap: Gap }
 
 fn dip_at(goal: Goal, samples: [Sample], at: Int) -> Dip? {
   proved require are_within(samples, goal), are_in_order(samples)
-  claim if result is some(dip) { is_vacant(goal, samples, dip.gap) }
+  claim if result is some(dip) { dip.at == at and is_vacant(goal, samples, dip.gap) }
 
   here = samples[at]
   before = samples.get(at - 1) else Sample { ..here, value: none }
   after = samples.get(at + 1) else Sample { ..here, value: none }
-  if here.miss(goal) >= before.miss(goal) or here.miss(goal) > after.miss(goal) { return none }
+  if not here.is_nearer(before, goal) or after.is_nearer(here, goal) { return none }
   Dip {
     at,
     gap: try wider(
@@ -59,13 +60,17 @@ fn follow_dip(goal: Goal, samples: [Sample]) -> F64? {
 
   var dips = List<Dip>()
   for at in 0..samples.size {
-    invariant every dip in dips { is_vacant(goal, samples, dip.gap) }
+    invariant every dip in dips {
+      0 <= dip.at < samples.size and is_vacant(goal, samples, dip.gap)
+    }
 
     if dip_at(goal, samples, at) is some(dip) { dips.push(dip) }
   }
 
   scale = widening.first_step(goal)
-  best = try dips.min_by(dip => (dip.gap.is_narrow(scale), samples[dip.at].miss(goal)))
+  rough = dips.filter(dip => not dip.gap.is_narrow(scale))
+  leads = if rough.is_empty() { dips } else { rough }
+  best = leads[try find_nearest(goal, leads.map(dip => samples[dip.at]))]
 
   // A parabola is quick on a smooth curve but can stall on others, so it gets half of the turns.
   if samples.size % 4 == 0 and turning_point(goal, samples, best.at) is some(input) { return input }

@@ -14,6 +14,33 @@ pub fn Sample.miss(self, goal: Goal) -> F64 {
   if @value is some(value) { (value - goal.target).abs() } else { F64.infinity() }
 }
 
+// Compare samples by this, since results that are tiny beside the target all have the same `miss`.
+pub fn Sample.is_nearer(self, other: Sample, goal: Goal) -> Bool {
+  near = @value else return false
+  far = other.value else return true
+  @miss(goal) < other.miss(goal) or far < near < goal.target or goal.target < near < far
+}
+
+// Returns the position of the candidate that's nearest the target, or of the first in a tie.
+pub fn find_nearest(goal: Goal, candidates: [Sample]) -> Int? {
+  claim if result is some(best) {
+    0 <= best < candidates.size
+      and every other in candidates { not other.is_nearer(candidates[best], goal) }
+  } else {
+    candidates.is_empty()
+  }
+
+  if candidates.is_empty() { return none }
+  var best = 0
+  for at in 0..candidates.size {
+    invariant every earlier in 0..at { not candidates[earlier].is_nearer(candidates[best], goal) }
+
+    if candidates[at].is_nearer(candidates[best], goal) { best = at }
+  }
+
+  best
+}
+
 pub spec fn are_within(samples: [Sample], goal: Goal) -> Bool {
   every sample in samples { goal.low <= sample.input <= goal.high }
 }
@@ -142,6 +169,10 @@ pub fn Crossing.error_count(self) -> Int { @right - @left - 1 }
 
 pub fn Crossing.span(self, samples: [Sample]) -> Gap {
   Gap { low: samples[@left].input, high: samples[@right].input }
+}
+
+pub fn Crossing.end(self, samples: [Sample], is_left: Bool) -> Sample {
+  samples[if is_left { @left } else { @right }]
 }
 
 pub fn Crossing.miss(self, goal: Goal, samples: [Sample]) -> F64 {

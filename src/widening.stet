@@ -30,7 +30,8 @@ pub fn next_input(goal: Goal, samples: [Sample]) -> F64? {
 
 // Follows the end that's nearer the target. In a tie, the two sides take turns.
 fn prefers_to_rise(goal: Goal, lowest: Sample, highest: Sample) -> Bool {
-  if highest.miss(goal) != lowest.miss(goal) { return highest.miss(goal) < lowest.miss(goal) }
+  if highest.is_nearer(lowest, goal) { return true }
+  if lowest.is_nearer(highest, goal) { return false }
   highest.input - goal.start <= goal.start - lowest.input
 }
 
