@@ -190,6 +190,15 @@ test "a root on an island among errors is found" {
   })
 }
 
+test "a crossing among errors isn't given up while evaluations are left" {
+  expect_root(
+    Terms { ..usual, low: 0.0, high: 200.0 },
+    10.0,
+    200,
+    x => if 5.0 < x < 30.0 and (x - 10.0).abs() > 0.5 { error } else { x.powi(3) - 1000.0 },
+  )
+}
+
 test "an infinite result is an error, and not one side of a crossing" {
   expect run(usual, x => if x < 2.0 { -1.0 } else { F64.infinity() }).tried.first_items(30).has(1e6)
 }
