@@ -199,6 +199,23 @@ test "a crossing among errors isn't given up while evaluations are left" {
   )
 }
 
+test "an island that's a 25th of a crossing's errors is found, wherever it is" {
+  var rng = random.new(each(0..200))
+  from = 10.0.pow(0.5 + rng.float() * 3.0)
+  width = from * 10.0.pow(rng.float() * 2.0 - 1.0)
+  root = from + width * (0.02 + rng.float() * 0.96)
+  expect_root(
+    usual,
+    root,
+    200,
+    x => if from < x < from + width and (x - root).abs() > width / 50.0 {
+      error
+    } else {
+      (x / root).powi(3) - 1.0
+    },
+  )
+}
+
 test "an infinite result is an error, and not one side of a crossing" {
   expect run(usual, x => if x < 2.0 { -1.0 } else { F64.infinity() }).tried.first_items(30).has(1e6)
 }
