@@ -3,8 +3,8 @@ import ./closing
 import ./exploring
 import ./goal { Goal }
 import ./samples {
-  Crossing, Sample, are_in_order, are_within, crossings, exhausted_without_gaps, is_available,
-  is_exhausted,
+  Crossing, Sample, are_in_order, are_within, best_gap, crossings, exhausted_without_gaps,
+  is_available, is_exhausted,
 }
 import ./widening
 
@@ -16,7 +16,7 @@ pub fn next_input(goal: Goal, samples: [Sample]) -> F64? {
     exhausted_without_gaps(goal, samples)
   }
 
-  // A blocked crossing is left to exploring, which follows the edges of errors.
+  // A blocked crossing is left until last, since there may be a clear one elsewhere.
   trapped = crossings(goal, samples)
     .filter(crossing => not closing.looks_blocked(samples, crossing))
     .sorted_by(crossing => crossing.miss(goal, samples))
@@ -27,6 +27,7 @@ pub fn next_input(goal: Goal, samples: [Sample]) -> F64? {
   close_in(goal, samples, promising)
     else widening.next_input(goal, samples)
     else close_in(goal, samples, trapped)
+    else look_for_island(goal, samples)
     else exploring.next_input(goal, samples)
 }
 
@@ -38,6 +39,21 @@ fn close_in(goal: Goal, samples: [Sample], trapped: [Crossing]) -> F64? {
 
   for crossing in trapped {
     if closing.next_input(goal, samples, crossing) is some(input) { return input }
+  }
+
+  none
+}
+
+// A crossing's errors may have an island of values among them, so every third turn looks there, in
+// the crossing that has had the fewest tries. Exploring would spread its own over the whole range.
+fn look_for_island(goal: Goal, samples: [Sample]) -> F64? {
+  proved require are_within(samples, goal), are_in_order(samples)
+  claim if result is some(input) { is_available(goal, samples, input) }
+
+  if samples.size % 3 != 0 { return none }
+  for crossing in crossings(goal, samples).sorted_by(crossing => crossing.error_count()) {
+    inside = samples[crossing.left..crossing.right + 1]
+    if best_gap(inside, gap => gap.width()) is some(gap) { return gap.middle() }
   }
 
   none
