@@ -339,3 +339,20 @@ test "ten silent minutes in mid-line end each search with a diagnosis" with scen
     expect_closed_by("timed_out", "")
   })
 }
+
+test "silence counts from a caller's last bytes, even in mid-line or with replies backed up"
+    with scenarios {
+  (calls, unfinished) = (each(1, 200), each("", "pi"))
+  with_server(() => {
+    socket = connect()
+    expect Net.write(socket, longest_calls(calls) + unfinished) is :sent
+    wait(9m)
+    expect Net.write(socket, "ping\n"[unfinished.size..] + unfinished) is :sent
+    wait(30s)
+    expect read_replies(socket).0.ends_with("pong\n")
+    wait(9m)
+    expect read_replies(socket) == ("", true)
+    wait(2m)
+    expect read_replies(socket).0.ends_with("bye timed_out\n")
+  })
+}
