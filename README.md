@@ -108,13 +108,13 @@ These hold for every request, from the moment that it has been parsed until its 
 Parsing a line can't panic either.
 
 ## What's only tested
-- That a search finds an answer, and how soon. No method can promise that for every formula, and a narrow peak with no slope leading to it may be missed. Smooth formulas usually take 5 to 20 evaluations.
+- That a search finds an answer, and how soon. No method can promise that for every formula, and a narrow peak with no slope leading to it may be missed, and so may a small island of values among errors. Smooth formulas usually take 5 to 20 evaluations.
 - What a line is parsed as, the words and numbers of each reply, and which flaw is named when terms are impossible.
 - Sending, and all that closes a connection: a bad line, a timeout, a disconnect, a shutdown, and a caller that stops reading. That includes whether the closing endings are sent, and the cause that they give.
 - That a full server says `bye server_full` at once, and goes on serving those who are connected. test/full.py fills the built server.
-- The largest sizes, over real sockets, in test/load.py.
+- The largest sizes, over real sockets, in test/load.py. slow/quotas.py, which is run by hand, fills every quota of a connection at once.
 
-Running out of memory is neither proved against nor tested. Each connection's limit of 512 MiB is checked at run time, and one that passes it is closed with no endings.
+Running out of memory is neither proved against nor tested. Each connection's limit of 512 MiB is checked at run time, and so is the limit on all of them together, which is `STET_MEMORY` or else the machine's memory. A connection that runs into either is reset with no endings, even if others are using most of the memory.
 
 ## The code
 | In src/ | |
