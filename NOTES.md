@@ -1,28 +1,28 @@
 # Notes
 
 ## Open questions about the spec
-- Does "limits" mean the range of inputs or the amount of work? Both are taken: a call gives a lowest and a highest input, and may give a count of evaluations.
-- Is the tolerance on the result or on the input? It's taken to be on the result, as an absolute amount, since a tolerance on the input would let a jump count.
-- When should a search stop looking? A formula can meet its target between any two inputs, so a search with no answer uses all its evaluations before it gives a diagnosis. A caller that wants a quicker no asks for fewer.
-- Should callers have a share of memory? One connection may use about 500 MB, and nothing limits their sum, so a few large ones can get another reset with no diagnosis. The alternative is to refuse new searches as `busy` well before that, which turns away some that would have fit.
-- Should a caller that's still answering ever be cut off for reading slowly? It is if about 1 MB of replies is backed up, as with 1,000 searches and very long names, and it reads less than about 360 KB in ten minutes. With no limit, a caller that has hung would keep its connection for good.
+None.
 
 ## Rules that must always hold
 1. An answer is an input that I evaluated for that search, and the result that I gave was within my tolerance. A jump across the target is never an answer.
-2. I'm never asked to evaluate an input outside my limits.
+2. I'm never asked to evaluate an input outside my limits. With a step, I'm only ever asked to evaluate allowed inputs, and none twice.
 3. I'm never asked for more evaluations than I allowed.
 4. A search that I start during an evaluation never waits for another search to end.
-5. Every search ends once, with an answer or a true diagnosis.
+5. Every search ends once, with an answer or a true diagnosis. `between_steps` and `settled=yes` are true of the results that I gave.
 6. A late or repeated result is never taken for the result of another evaluation.
 
 ## Other rules
-- If several inputs meet the target, the answer is the first that's found, which may not be the nearest to the start.
-- If there are several crossings, a diagnosis describes the one whose result came nearest the target.
-- The tolerance is tested in 64-bit floats, as `abs(value - target) <= tolerance`. Results on opposite sides of the target are compared for nearness in the same way, and those on one side exactly. In a tie, a diagnosis takes the lowest input.
+- A search with no answer uses all its evaluations, unless it has tried every allowed input or ends in `between_steps`. A caller that wants a quicker no asks for fewer.
+- If several inputs meet the target, the answer is the first that's found, which may not be the nearest to the start. With `prefer`, it's the lowest or highest that's found.
+- If there are several crossings, a diagnosis describes the one whose result came nearest the target. But a crossing between neighboring allowed inputs comes before any other, and if one result completes two of those, the same rule chooses between them.
+- With a step, the default 200 evaluations are enough for a formula that never fails, and either never falls or never rises, whatever the limits. The search finds an answer if any allowed input is one, and settles it if asked.
+- A multiple of the step is rounded to a float before it's compared with the limits, so `high=0.3 step=0.1` allows 0.3. A step that's larger than both limits' sizes is fine, and allows at most zero.
+- The tolerance is an absolute amount of the result, and is tested in 64-bit floats, as `abs(value - target) <= tolerance`. Results on opposite sides of the target are compared for nearness in the same way, and those on one side exactly. In a tie, a diagnosis takes the lowest input.
 - Tickets start again on each connection, so a result that's owed to a lost connection mustn't be sent on a new one.
 - One evaluation has no time limit. A search stays open as long as its connection does.
 - A line that isn't a request closes the connection. That includes an empty line, an unknown or repeated term, and a name that has an empty part or is too long, even if it's a nested search's.
 - A shutdown ends open searches at once, and doesn't wait for them to finish. Requests that it hasn't handled by then get no reply. A caller that has stopped reading delays it by at most four seconds, and may find its last line cut off.
 - A last line with no newline isn't a request, since it may have been cut off.
 - No diagnosis can be sent if the connection is reset, or is ended because the caller has stopped reading or the server is out of memory.
-- A caller may send about 2 MB of requests ahead of the replies that it has read. While replies are backed up, it's disconnected if it reads nothing for ten minutes, whatever it sends. Its system may report reading only every 360 KB or so.
+- Callers have no share of memory. One connection may use about 500 MB, and nothing limits their sum, so a few large ones can get another reset.
+- A caller may send about 2 MB of requests ahead of the replies that it has read. While replies are backed up, it's disconnected if it reads nothing for ten minutes, whatever it sends. Its system may report reading only every 360 KB or so, so one that reads less than that in ten minutes is cut off too, even if it's still answering.
