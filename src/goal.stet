@@ -1,4 +1,5 @@
 // What a caller asks of one search.
+import ./grid { Grid, are_covered, is_on, nearer }
 
 pub const max_evaluations = 1000
 
@@ -10,6 +11,7 @@ pub data Terms {
   high: F64,
   tolerance: F64,  // how far a result may be from the target
   evaluations: Int,
+  step: F64? = none,  // Only its whole multiples may be tried.
 }
 
 pub type Flaw =
@@ -18,27 +20,106 @@ pub type Flaw =
   | start_outside_limits
   | negative_tolerance
   | bad_evaluation_count
+  | bad_step
+  | step_too_fine
+  | no_steps
 
 pub fn Terms.flaw(self) -> Flaw? {
   claim (result is none)
     == ([@target, @start, @low, @high, @tolerance].all(number => number.is_finite())
       and @low <= @start <= @high
       and @tolerance >= 0.0
-      and 1 <= @evaluations <= 1000)
+      and 1 <= @evaluations <= 1000
+      and (@step is none or @has_steps()))
 
   if not (@target.is_finite() and @start.is_finite() and @tolerance.is_finite()) {
     return :not_finite
   }
 
   if not (@low.is_finite() and @high.is_finite()) { return :not_finite }
+  if @step is some(step) and not step.is_finite() { return :not_finite }
   if @low > @high { return :limits_reversed }
   if not (@low <= @start <= @high) { return :start_outside_limits }
   if @tolerance < 0.0 { return :negative_tolerance }
   if not (1 <= @evaluations <= max_evaluations) { return :bad_evaluation_count }
-  none
+
+  step = @step else return none
+  if step <= 0.0 { return :bad_step }
+  grid = Grid.of(step) else return :step_too_fine
+  if not (grid.covers(@low) and grid.covers(@high)) { return :step_too_fine }
+  if grid.around(@low).1 > @high { :no_steps } else { none }
 }
 
-// Terms that a search can run on.
-pub type Goal = Terms where it.flaw() is none
+// Whether there's a step that's coarse enough for the limits, and has a multiple within them.
+spec fn Terms.has_steps(self) -> Bool {
+  @step is some(step)
+    and step.is_finite()
+    and step > 0.0
+    and Grid.of(step) is some(grid)
+    and are_covered(grid, @low, @high)
+    and any input: F64 { @allows(input) }
+}
 
-pub fn Terms.is_met_by(self, value: F64) -> Bool { (value - @target).abs() <= @tolerance }
+// Whether the caller may be asked to evaluate this input.
+pub spec fn Terms.allows(self, input: F64) -> Bool {
+  @low <= input <= @high and is_on(@grid(), input)
+}
+
+fn Terms.grid(self) -> Grid? { Grid.of(try @step) }
+
+// Terms that a search can run on. With a step, the start and the limits are allowed inputs.
+pub type Goal {
+  pub readonly target: F64,
+  pub readonly start: F64,
+  pub readonly low: F64,
+  pub readonly high: F64,
+  pub readonly tolerance: F64,
+  pub readonly evaluations: Int,
+  pub readonly grid: Grid?,
+}
+  claim @target.is_finite() and @low.is_finite() and @high.is_finite()
+  claim @tolerance.is_finite() and @tolerance >= 0.0
+  claim 1 <= @evaluations <= 1000
+  claim @low <= @start <= @high and are_covered(@grid, @low, @high)
+  claim is_on(@grid, @start) and is_on(@grid, @low) and is_on(@grid, @high)
+
+pub fn Goal.new(terms: Terms) -> Goal {
+  proved require terms.flaw() is none
+  claim result.is_for(terms)
+
+  Terms { target, start, low, high, tolerance, evaluations, .. } = terms
+  grid = terms.grid()
+    else return Goal { target, start, low, high, tolerance, evaluations, grid: none }
+  lowest = grid.around(low).1
+  highest = grid.around(high).0
+  (below, above) = grid.around(start)
+  first = if below < low {
+    above
+  } else if above > high {
+    below
+  } else {
+    nearer(start, below, above)
+  }
+
+  Goal { target, start: first, low: lowest, high: highest, tolerance, evaluations, grid }
+}
+
+pub spec fn Goal.allows(self, input: F64) -> Bool { @low <= input <= @high and is_on(@grid, input) }
+
+// Whether it asks just what the caller did, and starts from the allowed input nearest the caller's.
+pub spec fn Goal.is_for(self, terms: Terms) -> Bool {
+  opaque
+
+  identical(@target, terms.target)
+    and identical(@tolerance, terms.tolerance)
+    and @evaluations == terms.evaluations
+    and identical(@grid, terms.grid())
+    and (@grid is none) == (terms.step is none)
+    and (every input: F64 { @allows(input) == terms.allows(input) })
+    and (if terms.allows(terms.start) { @start == terms.start } else { true })
+    and every input: F64 {
+      if terms.allows(input) { (@start - terms.start).abs() <= (input - terms.start).abs() }
+    }
+}
+
+pub fn Goal.is_met_by(self, value: F64) -> Bool { (value - @target).abs() <= @tolerance }

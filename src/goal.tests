@@ -26,6 +26,40 @@ test "each flaw is named" {
 }
 
 test "the tolerance includes its ends, and nothing beyond them" {
-  expect terms.is_met_by(each(9.5, 10.0, 10.5))
-  expect not terms.is_met_by(each(9.499999999999998, 10.500000000000002, F64.nan(), F64.infinity()))
+  expect Goal(terms).is_met_by(each(9.5, 10.0, 10.5))
+  expect not Goal(terms)
+    .is_met_by(each(9.499999999999998, 10.500000000000002, F64.nan(), F64.infinity()))
+}
+
+test "each flaw of a step is named, after the other terms' flaws" {
+  odd = each(F64.nan(), F64.infinity(), -F64.infinity())
+  expect Terms { ..terms, step: odd, low: 3.0 }.flaw() == :not_finite
+  expect Terms { ..terms, step: 0.0, evaluations: 0 }.flaw() == :bad_evaluation_count
+  expect Terms { ..terms, step: each(0.0, -0.0, -1.0, -1e-10), high: 1e20 }.flaw() == :bad_step
+  expect Terms { ..terms, step: 1e-10 }.flaw() == :step_too_fine
+  expect Terms { ..terms, step: 0.01, low: -2e13 }.flaw() == :step_too_fine
+  expect Terms { ..terms, step: 1e20, low: 1.0, high: 2e15 }.flaw() == :step_too_fine
+  expect Terms { ..terms, step: each(3.0, 1e20), low: 0.5 }.flaw() == :no_steps
+}
+
+// Returns the lowest allowed input, the first to be tried, and the highest.
+fn snapped(step: F64, low: F64, start: F64, high: F64) -> (F64, F64, F64) {
+  call = Terms { ..terms, step, low, start, high }
+  expect call.flaw() is none
+  goal = Goal(call)
+  (goal.low, goal.start, goal.high)
+}
+
+test "the start and the limits move to allowed inputs" {
+  expect snapped(0.01, 0.0, 10.004, 100.0) == (0.0, 10.0, 100.0)
+  expect snapped(0.01, -1e13, 10.006, 1e13) == (-1e13, 10.01, 1e13)
+  expect snapped(0.1, 0.05, 0.3, 0.3) == (0.1, 0.3, 0.3)
+  expect snapped(1.0, 0.1, 0.1, 2.9) == (1.0, 1.0, 2.0)
+  expect snapped(1.0, 0.1, 2.9, 2.9) == (1.0, 2.0, 2.0)
+  expect snapped(1e300, -1e15, 1e15, 1e15) == (0.0, 0.0, 0.0)
+
+  // A tie goes to the lower input, but only a tie in floats is one.
+  expect snapped(1.0, -3.0, 1.5, 3.0) == (-3.0, 1.0, 3.0)
+  expect snapped(1.0, -3.0, -1.5, 3.0) == (-3.0, -2.0, 3.0)
+  expect snapped(0.1, 0.0, 0.55, 1.0) == (0.0, 0.6, 1.0)
 }

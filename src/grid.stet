@@ -35,6 +35,15 @@ pub spec fn Grid.has(self, x: F64) -> Bool {
   any count: Int { @counts_steps(count) and x == @at(count) }
 }
 
+// With no grid, any float will do.
+pub spec fn is_on(grid: Grid?, x: F64) -> Bool {
+  if grid is some(steps) { steps.has(x) } else { true }
+}
+
+pub spec fn are_covered(grid: Grid?, low: F64, high: F64) -> Bool {
+  if grid is some(steps) { steps.covers(low) and steps.covers(high) } else { true }
+}
+
 spec fn Grid.counts_steps(self, count: Int) -> Bool {
   -4 * max_units <= count <= 4 * max_units and count % @units == 0
 }
@@ -58,6 +67,11 @@ pub fn Grid.around(self, x: F64) -> (F64, F64) {
   proof keeps_order(self, low, count)
   proof keeps_order(self, count + 1, low + @units)
   (@at(low), if @at(low) == x { @at(low) } else { @at(low + @units) })
+}
+
+// Returns the nearer of two numbers to x, or the lower in a tie.
+pub fn nearer(x: F64, below: F64, above: F64) -> F64 {
+  if x - below <= above - x { below } else { above }
 }
 
 // Returns the highest count that's at or below x.

@@ -44,9 +44,9 @@ spec fn Session.can_nest(self, name: Str) -> Bool {
 spec fn Session.leads_to(self, request: Request, next: Waiting) -> Bool {
   match request {
     :seek(name, terms) => name == next.name
-      and identical(next.search.goal, terms)
+      and next.search.goal.is_for(terms)
       and next.search.samples.size == 0
-      and next.search.input == terms.start
+      and next.search.input == next.search.goal.start
     :result(name, ticket, value) => name == next.name and any waiting in @stack(name) {
       waiting.name == name
         and waiting.ticket == ticket
