@@ -1,13 +1,19 @@
-// Ways to pick an input strictly between two others. Each returns none if the two are neighboring
-// floats, and none of them overflows, however far apart they are.
+// Ways to pick an input strictly between two others. Each returns none if the two are neighbors,
+// among the floats or on a grid, and none of them overflows, however far apart they are.
+import ./grid { Grid, are_covered, is_on, nearer }
 
-pub spec fn are_neighbors(low: F64, high: F64) -> Bool {
-  every x: F64 { not (low < x < high) }
+pub spec fn are_neighbors(grid: Grid?, low: F64, high: F64) -> Bool {
+  every x: F64 { not (low < x < high and is_on(grid, x)) }
 }
 
-// Returns the guess if it's inside, and otherwise the nearest number that is.
-pub fn nearest(low: F64, high: F64, guess: F64) -> F64? {
-  claim if result is some(x) { low < x < high } else { are_neighbors(low, high) }
+// Returns the input inside that's nearest the guess.
+pub fn nearest(grid: Grid?, low: F64, high: F64, guess: F64) -> F64? {
+  proved require are_covered(grid, low, high)
+  claim if result is some(x) {
+    low < x < high and is_on(grid, x)
+  } else {
+    are_neighbors(grid, low, high)
+  }
 
   input = if low < guess < high {
     guess
@@ -17,15 +23,26 @@ pub fn nearest(low: F64, high: F64, guess: F64) -> F64? {
     low.nextafter(high)
   }
 
-  if low < input < high { input } else { none }
+  if not (low < input < high) { return none }
+  (below, above) = grid?.around(input) else return input
+  if below <= low {
+    return if above < high { above } else { none }
+  }
+
+  if above < high { nearer(input, below, above) } else { below }
 }
 
-pub fn middle(low: F64, high: F64) -> F64? { nearest(low, high, low / 2.0 + high / 2.0) }
+pub fn middle(grid: Grid?, low: F64, high: F64) -> F64? {
+  proved require are_covered(grid, low, high)
+
+  nearest(grid, low, high, low / 2.0 + high / 2.0)
+}
 
 // Halves the range in orders of magnitude, and then in size. Repeating it gets down to neighboring
 // floats in under 80 steps, where plain halving takes over a thousand to get to zero.
-pub fn split(low: F64, high: F64, scale: F64) -> F64? {
-  claim if result is some(x) { low < x < high }
+pub fn split(grid: Grid?, low: F64, high: F64, scale: F64) -> F64? {
+  proved require are_covered(grid, low, high)
+  claim if result is some(x) { low < x < high and is_on(grid, x) }
 
   guess = if low >= 0.0 {
     split_magnitudes(low.abs(), high, scale)
@@ -35,7 +52,7 @@ pub fn split(low: F64, high: F64, scale: F64) -> F64? {
     0.0
   }
 
-  nearest(low, high, guess)
+  nearest(grid, low, high, guess)
 }
 
 fn split_magnitudes(small: F64, large: F64, scale: F64) -> F64 {

@@ -14,8 +14,8 @@ pub fn next_input(goal: Goal, samples: [Sample], crossing: Crossing) -> F64? {
   if crossing.error_count() > 0 { return next_among_errors(goal, samples, crossing) }
   gap = gap_after(samples, crossing.left)
   guess = estimate(goal.target, samples, crossing)
-    else return between.split(gap.low, gap.high, widening.first_step(goal))
-  between.nearest(gap.low, gap.high, guess)
+    else return between.split(goal.grid, gap.low, gap.high, widening.first_step(goal))
+  between.nearest(goal.grid, gap.low, gap.high, guess)
 }
 
 // Returns whether the crossing has been narrowed a long way, and now looks like a jump.
@@ -48,24 +48,26 @@ pub fn looks_blocked(samples: [Sample], crossing: Crossing) -> Bool {
 // aim through them, move one of the crossing's ends inward, and look in the widest gap. The aim
 // is a little off, because a formula may fail just where it meets the target.
 fn next_among_errors(goal: Goal, samples: [Sample], crossing: Crossing) -> F64? {
-  proved require crossing.fits(samples)
+  proved require are_within(samples, goal), crossing.fits(samples)
 
-  edge = try wider(gap_after(samples, crossing.left), gap_after(samples, crossing.right - 1))
+  edge = try wider(goal, gap_after(samples, crossing.left), gap_after(samples, crossing.right - 1))
   inside = samples[crossing.left..crossing.right + 1]
   probe = match samples.size % 5 {
-    0 => untried_near(inside, estimate(goal.target - goal.tolerance / 2.0, samples, crossing))
-    2 => untried_near(inside, estimate(goal.target + goal.tolerance / 2.0, samples, crossing))
-    4 => best_gap(inside, gap => gap.width())?.middle()
+    0 => untried_near(goal, inside, estimate(goal.target - goal.tolerance / 2.0, samples, crossing))
+    2 => untried_near(goal, inside, estimate(goal.target + goal.tolerance / 2.0, samples, crossing))
+    4 => best_gap(goal, inside, gap => gap.width())?.middle(goal)
     else => none
   }
 
-  probe else between.split(edge.low, edge.high, widening.first_step(goal))
+  probe else between.split(goal.grid, edge.low, edge.high, widening.first_step(goal))
 }
 
-fn untried_near(samples: [Sample], guess: F64?) -> F64? {
+fn untried_near(goal: Goal, samples: [Sample], guess: F64?) -> F64? {
+  proved require are_within(samples, goal)
+
   input = try guess
   gap = gap_after(samples, try samples[1..].find_where(sample => sample.input >= input))
-  between.nearest(gap.low, gap.high, input)
+  between.nearest(goal.grid, gap.low, gap.high, input)
 }
 
 // Estimates where the formula meets the target, from the crossing's ends and a value beyond one of

@@ -55,7 +55,7 @@ fn reason_for(goal: Goal, samples: [Sample]) -> Reason {
     proof nearest_by_position(goal, samples, crossing, ends[at])
     span = crossing.span(samples)
     if crossing.error_count() > 0 { return :errors_at_crossing(span) }
-    return if span.is_empty() { :jump(span) } else { :still_closing(span) }
+    return if span.is_empty(goal) { :jump(span) } else { :still_closing(span) }
   }
 
   has_tried_limits = samples.any(sample => sample.input == goal.low)

@@ -11,13 +11,16 @@ import ./widening
 pub fn next_input(goal: Goal, samples: [Sample]) -> F64? {
   proved require are_within(samples, goal), are_in_order(samples)
   claim if result is some(input) { is_available(goal, samples, input) }
-  claim if result is none { has_no_gaps(samples) }
+  claim if result is none { has_no_gaps(goal, samples) }
 
   // Every other turn follows a lead. The rest cover the range, in case the leads are all false.
   turn = samples.size
   if turn % 2 == 0 and follow_dip(goal, samples) is some(input) { return input }
-  best_gap(samples, gap => if turn % 4 < 2 { gap.width() } else { width_near_start(goal, gap) })
-    ?.middle()
+  best_gap(goal, samples, gap => if turn % 4 < 2 {
+    gap.width()
+  } else {
+    width_near_start(goal, gap)
+  })?.middle(goal)
 }
 
 // Returns a gap's width as a share of its distance from the start, with a bias toward near gaps.
@@ -47,6 +50,7 @@ fn dip_at(goal: Goal, samples: [Sample], at: Int) -> Dip? {
   Dip {
     at,
     gap: try wider(
+      goal,
       Gap { low: before.input, high: here.input },
       Gap { low: here.input, high: after.input },
     ),
@@ -74,11 +78,13 @@ fn follow_dip(goal: Goal, samples: [Sample]) -> F64? {
 
   // A parabola is quick on a smooth curve but can stall on others, so it gets half of the turns.
   if samples.size % 4 == 0 and turning_point(goal, samples, best.at) is some(input) { return input }
-  between.split(best.gap.low, best.gap.high, scale)
+  between.split(goal.grid, best.gap.low, best.gap.high, scale)
 }
 
 // Returns where a parabola through a dip and its neighbors turns around, if that's a new input.
 fn turning_point(goal: Goal, samples: [Sample], at: Int) -> F64? {
+  proved require are_within(samples, goal)
+
   before = try samples.get(at - 1)
   here = samples[at]
   after = try samples.get(at + 1)
@@ -87,5 +93,11 @@ fn turning_point(goal: Goal, samples: [Sample], at: Int) -> F64? {
   fall = (before.miss(goal) - here.miss(goal)) / left
   climb = (after.miss(goal) - here.miss(goal)) / right
   input = here.input + (fall * right - climb * left) / (fall + climb) / 2.0
-  if before.input < input < after.input and input != here.input { input } else { none }
+  if before.input < input < here.input {
+    between.nearest(goal.grid, before.input, here.input, input)
+  } else if here.input < input < after.input {
+    between.nearest(goal.grid, here.input, after.input, input)
+  } else {
+    none
+  }
 }

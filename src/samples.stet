@@ -66,10 +66,10 @@ pub spec fn is_untried(samples: [Sample], input: F64) -> Bool {
 
 // Whether a search may ask for this input next.
 pub spec fn is_available(goal: Goal, samples: [Sample], input: F64) -> Bool {
-  goal.low <= input <= goal.high and is_untried(samples, input)
+  goal.allows(input) and is_untried(samples, input)
 }
 
-// Whether every float within the limits has been tried.
+// Whether every allowed input has been tried.
 pub spec fn is_exhausted(goal: Goal, samples: [Sample]) -> Bool {
   every input: F64 { not is_available(goal, samples, input) }
 }
@@ -84,11 +84,13 @@ pub fn Sample.side(self, goal: Goal) -> Side? {
 // The inputs strictly between two samples.
 pub data Gap { low: F64, high: F64 }
 
-// Whether a search may ask for any input in this gap.
+pub spec fn Gap.is_within(self, goal: Goal) -> Bool {
+  goal.low <= @low <= goal.high and goal.low <= @high <= goal.high
+}
+
+// Whether a search may ask for any allowed input in this gap.
 pub spec fn is_vacant(goal: Goal, samples: [Sample], gap: Gap) -> Bool {
-  goal.low <= gap.low
-    and gap.high <= goal.high
-    and every sample in samples { not (gap.low < sample.input < gap.high) }
+  gap.is_within(goal) and every sample in samples { not (gap.low < sample.input < gap.high) }
 }
 
 pub fn gap_after(samples: [Sample], at: Int) -> Gap {
@@ -102,42 +104,51 @@ pub fn Gap.width(self) -> F64 { @high - @low }
 // Returns whether the gap's ends agree to about four digits. Near zero, it goes by `scale`.
 pub fn Gap.is_narrow(self, scale: F64) -> Bool { @width() < max(@low.abs(), scale) / 4096.0 }
 
-pub fn Gap.middle(self) -> F64? { between.middle(@low, @high) }
+pub fn Gap.middle(self, goal: Goal) -> F64? {
+  proved require @is_within(goal)
 
-pub fn Gap.is_empty(self) -> Bool { @middle() is none }
+  between.middle(goal.grid, @low, @high)
+}
 
-pub spec fn has_no_gaps(samples: [Sample]) -> Bool {
+pub fn Gap.is_empty(self, goal: Goal) -> Bool {
+  proved require @is_within(goal)
+
+  @middle(goal) is none
+}
+
+pub spec fn has_no_gaps(goal: Goal, samples: [Sample]) -> Bool {
   every at in 0..samples.size - 1 {
-    between.are_neighbors(samples[at].input, samples[at + 1].input)
+    between.are_neighbors(goal.grid, samples[at].input, samples[at + 1].input)
   }
 }
 
 pub proof fn exhausted_without_gaps(goal: Goal, samples: [Sample]) {
-  require are_within(samples, goal), has_no_gaps(samples), samples.size > 0
+  require are_within(samples, goal), has_no_gaps(goal, samples), samples.size > 0
   require samples[0].input == goal.low, samples[samples.size - 1].input == goal.high
 
   claim is_exhausted(goal, samples)
 
   prove every input: F64 { not is_available(goal, samples, input) } by {
     if samples.find_where(sample => sample.input >= input) is some(at) and at > 0 {
-      prove between.are_neighbors(samples[at - 1].input, samples[at].input)
+      prove between.are_neighbors(goal.grid, samples[at - 1].input, samples[at].input)
     }
   }
 }
 
 // Returns the gap with the highest score, of those among the samples that aren't empty.
-pub fn best_gap(samples: [Sample], score: fn(Gap) -> F64) -> Gap? {
+pub fn best_gap(goal: Goal, samples: [Sample], score: fn(Gap) -> F64) -> Gap? {
+  proved require are_within(samples, goal)
   claim if result is some(gap) {
     any at in 0..samples.size - 1 { identical(gap, gap_after(samples, at)) }
   }
 
-  claim if result is some(gap) { not gap.is_empty() } else { has_no_gaps(samples) }
+  claim if result is some(gap) { not gap.is_empty(goal) } else { has_no_gaps(goal, samples) }
 
   var best: Gap? = none, best_score = 0.0
   for at in 0..samples.size - 1 {
     gap = gap_after(samples, at)
     gap_score = score(gap)
-    if (best is none or gap_score > best_score) and not gap.is_empty() {
+    if (best is none or gap_score > best_score) and not gap.is_empty(goal) {
       best = gap
       best_score = gap_score
     }
@@ -147,9 +158,11 @@ pub fn best_gap(samples: [Sample], score: fn(Gap) -> F64) -> Gap? {
 }
 
 // Returns the wider of two gaps, or none if both are empty.
-pub fn wider(a: Gap, b: Gap) -> Gap? {
-  if a.is_empty() and b.is_empty() { return none }
-  if b.is_empty() or (not a.is_empty() and a.width() >= b.width()) { a } else { b }
+pub fn wider(goal: Goal, a: Gap, b: Gap) -> Gap? {
+  proved require a.is_within(goal), b.is_within(goal)
+
+  if a.is_empty(goal) and b.is_empty(goal) { return none }
+  if b.is_empty(goal) or (not a.is_empty(goal) and a.width() >= b.width()) { a } else { b }
 }
 
 // The positions of two samples on opposite sides of the target, with at most errors between them.

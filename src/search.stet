@@ -10,8 +10,9 @@ pub type Search {
   pub readonly input: F64,  // what the caller has been asked to evaluate
   pub readonly samples: List<Sample>,
 }
-  // The caller is only asked for an input within its limits, and never once too often.
-  claim @goal.low <= @input <= @goal.high
+  // The caller is only asked for an allowed input, and never once too often.
+  claim @goal.allows(@input)
+  claim every sample in @samples { @goal.allows(sample.input) }
   claim @samples.size + 1 <= @goal.evaluations
   claim are_within(@samples, @goal)
 

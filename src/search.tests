@@ -22,6 +22,10 @@ fn run(terms: Terms, formula: fn(F64) -> F64) -> Run {
   loop {
     input = search.input
     expect terms.low <= input <= terms.high
+    if terms.step is some(step) {
+      expect input.bits() == multiple(step, index_of(step, input)).bits()
+    }
+
     expect not tried.has(input)
     tried.push(input)
     expect tried.size <= terms.evaluations
@@ -38,6 +42,24 @@ fn run(terms: Terms, formula: fn(F64) -> F64) -> Run {
     :continues(next) = step else return Run { tried, end: step }
     search = next
   }
+}
+
+// The caller's own idea of a step's multiples, which it works out in decimal.
+fn multiple(step: F64, index: Int) -> F64 {
+  (digits, exponent) = step.decimal_digits() else panic("not finite")
+  F64.from_decimal(digits * index, exponent)
+}
+
+fn index_of(step: F64, input: F64) -> Int { (input / step).round().to_int() else panic("too far") }
+
+// Whether there's no allowed input beyond this one, in a direction that's -1 or 1.
+fn is_at_limit(terms: Terms, input: F64, direction: Int) -> Bool {
+  not (terms.low <= beside(terms, input, direction) <= terms.high)
+}
+
+fn beside(terms: Terms, input: F64, direction: Int) -> F64 {
+  step = terms.step else return input.nextafter(F64(direction) * F64.infinity())
+  multiple(step, index_of(step, input) + direction)
 }
 
 // Checks a diagnosis against the caller's own record, in the words of README.md.
@@ -62,14 +84,15 @@ fn expect_true(diagnosis: Diagnosis, terms: Terms, tried: [F64], values: [(F64, 
       expect low < high
       expect (under.has(low) and over.has(high)) or (over.has(low) and under.has(high))
       expect not values.any(((input, _)) => low < input < high)
-      expect (diagnosis.reason is :jump(_)) == (low.nextafter(high) == high)
+      expect (diagnosis.reason is :jump(_)) == (beside(terms, low, 1) == high)
       expect (diagnosis.reason is :errors_at_crossing(_)) == tried.any(input => low < input < high)
       expect nearest_crossing(terms, values.filter(((input, _)) => low <= input <= high))
         == nearest_crossing(terms, values)
     }
     :no_crossing | :still_widening => {
       expect under.is_empty() or over.is_empty()
-      expect (diagnosis.reason is :no_crossing) == (tried.has(terms.low) and tried.has(terms.high))
+      expect (diagnosis.reason is :no_crossing)
+        == [-1, 1].all(way => tried.any(input => is_at_limit(terms, input, way)))
     }
     :all_errors => {}
   }
@@ -359,4 +382,51 @@ test "a rising curve of any shape is solved within 80 evaluations" {
   }).end
 
   expect end is :found(answer) and answer.evaluations <= 80
+}
+
+const whole = Terms { ..usual, step: 1.0 }
+
+test "with a step, smooth curves are solved in a few evaluations" {
+  cents = Terms { ..usual, start: 10.0, tolerance: 1e-6, step: 0.01 }
+  expect_root(cents, 11.79, 8, price => (price - 4.0) * 800.0 - 6232.0)
+  expect_root(Terms { ..cents, target: 152.2756 }, 12.34, 12, x => x * x)
+  expect_root(Terms { ..whole, target: 8e9 }, 2000.0, 20, x => x.powi(3))
+  expect_root(Terms { ..usual, step: 250.0 }, -7750.0, 10, x => x + 7750.0)
+}
+
+test "with a step, a search copes with errors, and with a curve that only touches the target" {
+  expect_root(whole, 70.0, 40, x => (x - 70.0).powi(2))
+  expect_root(whole, 50.0, 60, x => if (x - 50.0).abs() == 1.0 { error } else { x - 50.0 })
+  expect_root(whole, 10.0, 100, x => if 5.0 < x < 30.0 and x != 10.0 { error } else { x - 10.0 })
+}
+
+test "a search with a step ends once every allowed input has been tried" {
+  result = each(1.0, error)
+  tried = run(Terms { ..usual, low: -0.3, high: 1.9, step: 0.25 }, _ => result).tried
+  expect tried.sorted_by(x => x) == [-0.25, 0.0, 0.25, 0.5, 0.75, 1.0, 1.25, 1.5, 1.75]
+}
+
+test "with a step, any limits are reached within 25 evaluations" {
+  (step, high) = each((1.0, 1e15), (0.01, 1e13), (1e-9, 1e6))
+  start = each(0.0, step, -1.0, 12345.0, high, -high)
+  tried = run(Terms { ..usual, start, low: -high, high, step, evaluations: 25 }, _ => 1.0).tried
+  expect tried.has(-high) and tried.has(high)
+}
+
+// Returns terms with any step that's allowed, and limits of any size that needn't be multiples.
+fn random_steps(edit rng: random.Rng) -> Terms {
+  places = rng.below(10)
+  step = F64.from_decimal(1 + rng.below(10.pow(rng.below(4))), -places)
+  size = min(step * 10.0.pow(rng.float() * 18.0), F64.from_decimal(1, 15 - places))
+  [low, start, high] =
+    List.filled_by(3, _ => (rng.float() * 2.0 - 1.0) * size).sorted_by(x => x) else panic("three")
+  terms = Terms { ..usual, start, low, high, step }
+  if terms.flaw() == :no_steps { Terms { ..terms, low: -size, high: size } } else { terms }
+}
+
+test "with any step, the rules hold for noise" (seed: u64) {
+  var rng = random.new(seed)
+  terms = Terms { ..random_steps(edit rng), evaluations: 1 + rng.below(60) }
+  bias = rng.float().powi(3)
+  _ = run(terms, _ => if rng.below(3) == 0 { error } else { rng.float() - bias })
 }

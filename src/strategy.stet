@@ -53,7 +53,7 @@ fn look_for_island(goal: Goal, samples: [Sample]) -> F64? {
   if samples.size % 3 != 0 { return none }
   for crossing in crossings(goal, samples).sorted_by(crossing => crossing.error_count()) {
     inside = samples[crossing.left..crossing.right + 1]
-    if best_gap(inside, gap => gap.width()) is some(gap) { return gap.middle() }
+    if best_gap(goal, inside, gap => gap.width()) is some(gap) { return gap.middle(goal) }
   }
 
   none

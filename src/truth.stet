@@ -18,11 +18,12 @@ pub spec fn applies(reason: Reason, goal: Goal, samples: [Sample]) -> Bool {
   has_run_out = samples.size == goal.evaluations
   has_tried_limits = not is_untried(samples, goal.low) and not is_untried(samples, goal.high)
   match reason {
-    :jump(gap) => is_nearest_crossing(gap, goal, samples) and are_neighbors(gap.low, gap.high)
+    :jump(gap) =>
+      is_nearest_crossing(gap, goal, samples) and are_neighbors(goal.grid, gap.low, gap.high)
     :errors_at_crossing(gap) =>
       is_nearest_crossing(gap, goal, samples) and was_entered(gap, samples)
     :still_closing(gap) => is_nearest_crossing(gap, goal, samples)
-      and not are_neighbors(gap.low, gap.high)
+      and not are_neighbors(goal.grid, gap.low, gap.high)
       and not was_entered(gap, samples)
       and has_run_out
     :still_widening => are_on_one_side(goal, samples) and not has_tried_limits and has_run_out

@@ -1,11 +1,13 @@
 // Steps outward from the start, until both limits have been tried.
+import ./between
 import ./goal { Goal }
 import ./samples { Sample, are_in_order, are_within, is_available }
 
 // Returns the distance of the first step, which is also the best guess at the formula's scale.
 pub fn first_step(goal: Goal) -> F64 {
   size = if goal.start == 0.0 { 1.0 } else { goal.start.abs() }
-  max(min(size / 10.0, goal.high / 16.0 - goal.low / 16.0), F64.smallest_normal())
+  least = goal.grid?.step() else F64.smallest_normal()
+  max(min(size / 10.0, goal.high / 16.0 - goal.low / 16.0), least)
 }
 
 // Returns an input beyond all the samples, or none if they reach both limits.
@@ -19,13 +21,20 @@ pub fn next_input(goal: Goal, samples: [Sample]) -> F64? {
   can_rise = highest.input < goal.high
   if can_rise and (not can_fall or prefers_to_rise(goal, lowest, highest)) {
     input = goal.start + next_reach(goal, highest.input - goal.start)
-    if highest.input < input < goal.high { input } else { goal.high }
+    inside(goal, highest.input, goal.high, input) else goal.high
   } else if can_fall {
     input = goal.start - next_reach(goal, goal.start - lowest.input)
-    if goal.low < input < lowest.input { input } else { goal.low }
+    inside(goal, goal.low, lowest.input, input) else goal.low
   } else {
     none
   }
+}
+
+// Returns an allowed input near the guess, if that lies between the two.
+fn inside(goal: Goal, low: F64, high: F64, guess: F64) -> F64? {
+  proved require goal.low <= low < high <= goal.high
+
+  if low < guess < high { between.nearest(goal.grid, low, high, guess) } else { none }
 }
 
 // Follows the end that's nearer the target. In a tie, the two sides take turns.
