@@ -2,20 +2,21 @@
 import ./goal { Goal }
 import ./samples {
   Crossing, Gap, Sample, all_miss, are_in_order, are_within, crossings, find_nearest, is_crossing,
-  is_exhausted,
 }
 import ./truth {
-  applies, are_all_errors, cross, is_as_near, is_nearest_crossing, is_true, none_is_nearer,
+  applies, are_all_errors, cross, is_either_as_near, is_nearest_crossing, is_final, is_true,
+  none_is_nearer,
 }
 
-// Where a reason has a Gap, the results at its ends are on opposite sides of the target.
+// Where a reason has two ends, their results are on opposite sides of the target.
 pub type Reason =
-  | jump(Gap)                // The ends are neighboring floats, so no input lies between them.
+  | between_steps(from: Sample, to: Sample)  // The ends are neighboring multiples of the step.
+  | jump(Gap)  // The ends are neighboring floats, so no input lies between them.
   | errors_at_crossing(Gap)  // Every input that was tried between the ends gave an error.
-  | still_closing(Gap)       // The evaluations ran out before the gap was narrowed all the way.
-  | still_widening           // They ran out with no crossing, before both limits were tried.
-  | no_crossing              // Both limits were tried, and all the values are on one side.
-  | all_errors               // No input gave a value.
+  | still_closing(Gap)  // The evaluations ran out before the gap was narrowed all the way.
+  | still_widening  // They ran out with no crossing, before both limits were tried.
+  | no_crossing  // Both limits were tried, and all the values are on one side.
+  | all_errors  // No input gave a value.
 
 pub data Diagnosis {
   reason: Reason,
@@ -25,7 +26,7 @@ pub data Diagnosis {
 
 pub fn diagnose(goal: Goal, samples: [Sample]) -> Diagnosis {
   proved require are_within(samples, goal), are_in_order(samples), all_miss(samples, goal)
-  proved require samples.size == goal.evaluations or is_exhausted(goal, samples)
+  proved require samples.size == goal.evaluations or is_final(goal, samples)
   claim is_true(result, goal, samples)
 
   values = samples.filter(sample => sample.value is not none)
@@ -36,23 +37,33 @@ pub fn diagnose(goal: Goal, samples: [Sample]) -> Diagnosis {
   }
 }
 
-// Of several crossings, it describes the one that came nearest the target.
+// Returns the crossings whose ends are neighboring multiples of the step.
+pub fn step_crossings(goal: Goal, samples: [Sample]) -> List<Crossing> {
+  proved require are_within(samples, goal)
+
+  var found = List<Crossing>()
+  if goal.grid is none { return found }
+  for crossing in crossings(goal, samples) {
+    if crossing.span(samples).is_empty(goal) { found.push(crossing) }
+  }
+
+  found
+}
+
+// Of several crossings, it describes the one that came nearest the target, though one that's
+// between steps comes before any other.
 fn reason_for(goal: Goal, samples: [Sample]) -> Reason {
   proved require are_within(samples, goal), are_in_order(samples), all_miss(samples, goal)
-  proved require samples.size == goal.evaluations or is_exhausted(goal, samples)
+  proved require samples.size == goal.evaluations or is_final(goal, samples)
   proved require not are_all_errors(samples)
   claim applies(result, goal, samples)
 
-  all = crossings(goal, samples)
-  ends = List.filled_by(all.size * 2, at => all[at / 2].end(samples, at % 2 == 0))
-  if find_nearest(goal, ends) is some(at) {
-    crossing = all[at / 2]
-    prove every i in 0..all.size {
-      identical(ends[2 * i], samples[all[i].left])
-        and identical(ends[2 * i + 1], samples[all[i].right])
-    }
+  if nearest_of(goal, samples, step_crossings(goal, samples)) is some(crossing) {
+    return :between_steps(samples[crossing.left], samples[crossing.right])
+  }
 
-    proof nearest_by_position(goal, samples, crossing, ends[at])
+  if nearest_of(goal, samples, crossings(goal, samples)) is some(crossing) {
+    proof nearest_by_position(goal, samples, crossing)
     span = crossing.span(samples)
     if crossing.error_count() > 0 { return :errors_at_crossing(span) }
     return if span.is_empty(goal) { :jump(span) } else { :still_closing(span) }
@@ -63,14 +74,38 @@ fn reason_for(goal: Goal, samples: [Sample]) -> Reason {
   if has_tried_limits { :no_crossing } else { :still_widening }
 }
 
+// Returns the crossing that has the end nearest the target, or the first in a tie.
+fn nearest_of(goal: Goal, samples: [Sample], all: [Crossing]) -> Crossing? {
+  proved require all_miss(samples, goal)
+  proved require every crossing in all { is_crossing(goal, samples, crossing) }
+  claim if result is some(best) {
+    all.has(best) and every other in all { comes_as_near(goal, samples, best, other) }
+  } else {
+    all.is_empty()
+  }
+
+  ends = List.filled_by(all.size * 2, at => all[at / 2].end(samples, at % 2 == 0))
+  at = try find_nearest(goal, ends)
+  prove every i in 0..all.size {
+    identical(ends[2 * i], samples[all[i].left])
+      and identical(ends[2 * i + 1], samples[all[i].right])
+  }
+
+  all[at / 2]
+}
+
+spec fn comes_as_near(goal: Goal, samples: [Sample], best: Crossing, other: Crossing) -> Bool {
+  best.fits(samples)
+    and other.fits(samples)
+    and is_either_as_near(goal, samples[best.left], samples[best.right], samples[other.left])
+    and is_either_as_near(goal, samples[best.left], samples[best.right], samples[other.right])
+}
+
 // The code finds a crossing by its positions in the list, and a caller by its inputs.
-proof fn nearest_by_position(goal: Goal, samples: [Sample], best: Crossing, end: Sample) {
+proof fn nearest_by_position(goal: Goal, samples: [Sample], best: Crossing) {
   require are_in_order(samples), all_miss(samples, goal), is_crossing(goal, samples, best)
-  require identical(end, samples[best.left]) or identical(end, samples[best.right])
   require every other: Crossing {
-    if is_crossing(goal, samples, other) {
-      not samples[other.left].is_nearer(end, goal) and not samples[other.right].is_nearer(end, goal)
-    }
+    if is_crossing(goal, samples, other) { comes_as_near(goal, samples, best, other) }
   }
 
   claim is_nearest_crossing(best.span(samples), goal, samples)
@@ -87,7 +122,7 @@ proof fn nearest_by_position(goal: Goal, samples: [Sample], best: Crossing, end:
   prove every left in 0..samples.size {
     every right in 0..samples.size {
       if cross(goal, samples, samples[left], samples[right]) {
-        is_as_near(goal, end, samples[left]) and is_as_near(goal, end, samples[right])
+        comes_as_near(goal, samples, best, Crossing { left, right })
       }
     }
   }

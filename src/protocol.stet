@@ -78,6 +78,7 @@ fn parse_count(word: Str) -> Int? {
 fn parse_terms(words: [Str]) -> Terms? {
   var target: F64? = none, start: F64? = none, low: F64? = none, high: F64? = none
   var tolerance = default_tolerance, evaluations = default_evaluations, keys = List<Str>()
+  var step: F64? = none
   for word in words {
     (key, rest) = word.cut('=')
     text = try rest
@@ -90,6 +91,7 @@ fn parse_terms(words: [Str]) -> Terms? {
       "high" => high = try parse_number(text)
       "tolerance" => tolerance = try parse_number(text)
       "evaluations" => evaluations = try parse_count(text)
+      "step" => step = try parse_number(text)
       else => return none
     }
   }
@@ -101,6 +103,7 @@ fn parse_terms(words: [Str]) -> Terms? {
     high: try high,
     tolerance,
     evaluations,
+    step,
   }
 }
 
@@ -125,6 +128,8 @@ fn Reply.line(self) -> Text {
 
 fn reason_words(reason: Reason) -> Text {
   match reason {
+    :between_steps(from, to) =>
+      "between_steps{sample_words(from, "from", "from_value")}{sample_words(to, "to", "to_value")}"
     :jump(Gap { low, high }) => "jump from={low} to={high}"
     :errors_at_crossing(Gap { low, high }) => "errors_at_crossing from={low} to={high}"
     :still_closing(Gap { low, high }) => "still_closing from={low} to={high}"
@@ -134,7 +139,9 @@ fn reason_words(reason: Reason) -> Text {
   }
 }
 
-fn closest_words(closest: Sample?) -> Text {
-  some(Sample { input, value: some(value), .. }) = closest else return ""
-  " closest={input} value={value}"
+fn closest_words(closest: Sample?) -> Text { sample_words(closest, "closest", "value") }
+
+fn sample_words(sample: Sample?, input_key: Str, value_key: Str) -> Text {
+  some(Sample { input, value: some(value), .. }) = sample else return ""
+  " {input_key}={input} {value_key}={value}"
 }

@@ -19,8 +19,16 @@ test "a term that's missing, unknown, repeated or not a number is an error" {
   expect parse_request(
     "seek a {required}".replace(each("target=1", "start=2", "low=-3", "high=4e2"), "")
   ) is none
-  extra =
-    each("tolerence=1", "low=0", "tolerance", "tolerance=", "tolerance=1,5", "evaluations=1.5")
+  extra = each(
+    "step=",
+    "step=1 step=1",
+    "tolerence=1",
+    "low=0",
+    "tolerance",
+    "tolerance=",
+    "tolerance=1,5",
+    "evaluations=1.5",
+  )
   expect parse_request("seek a {required} {extra}") is none
 }
 
@@ -62,6 +70,10 @@ test "each diagnosis is written as README.md says" {
   expect failed_line(:errors_at_crossing(gap))
     == "failed a/b errors_at_crossing from=-1.5 to=1e+21 {rest}"
   expect failed_line(:still_closing(gap)) == "failed a/b still_closing from=-1.5 to=1e+21 {rest}"
+  from = Sample { number: 2, input: -0.25, value: 7.0 }
+  to = Sample { number: 1, input: 0.0, value: -1e21 }
+  expect failed_line(:between_steps(from, to))
+    == "failed a/b between_steps from=-0.25 from_value=7 to=0 to_value=-1e+21 {rest}"
   expect failed_line(:still_widening) == "failed a/b still_widening {rest}"
   expect failed_line(:no_crossing) == "failed a/b no_crossing {rest}"
   expect failed_line(:all_errors) == "failed a/b all_errors evaluations=9\n"
@@ -100,6 +112,7 @@ fn numbers_in(reply: Reply) -> List<F64> {
 test "a call with a number that's too large has a flaw" {
   (term, flaw) = each(
     ("tolerance=1e999", Flaw.not_finite),
+    ("step=-1e999", Flaw.not_finite),
     ("evaluations=18446744073709551615", Flaw.bad_evaluation_count),
     ("evaluations=-18446744073709551615", Flaw.bad_evaluation_count),
   )

@@ -1,9 +1,9 @@
 // One search. Between evaluations it's only data, so it holds no worker while its caller computes.
-import ./diagnosis { Diagnosis, diagnose }
+import ./diagnosis { Diagnosis, diagnose, step_crossings }
 import ./goal { Goal }
-import ./samples { Sample, all_miss, are_in_order, are_within, is_exhausted, is_untried }
+import ./samples { Sample, all_miss, are_in_order, are_within, is_untried }
 import ./strategy
-import ./truth { is_true }
+import ./truth { falls_between_steps, is_final, is_true }
 
 pub type Search {
   pub readonly goal: Goal,
@@ -20,8 +20,8 @@ pub type Search {
   claim is_untried(@samples, @input)
   claim are_in_order(@samples)
 
-  // It's still open only because no result has been an answer.
-  claim all_miss(@samples, @goal)
+  // It's still open only because no result has been an answer, and the target isn't between steps.
+  claim all_miss(@samples, @goal) and not falls_between_steps(@goal, @samples)
 
 pub data Answer { input: F64, value: F64, evaluations: Int }
 
@@ -57,9 +57,10 @@ pub fn Search.advance(take self, reported: F64?) -> Step {
 
   claim if result is :failed(diagnosis) { is_true(diagnosis, @goal, @samples_after(reported)) }
 
-  // It doesn't give up while it has an evaluation left and an input to spend it on.
+  // It doesn't give up while it has an evaluation left and an input to spend it on, unless the
+  // target is between steps.
   claim if result is :failed(_) {
-    @samples.size + 1 == @goal.evaluations or is_exhausted(@goal, @samples_after(reported))
+    @samples.size + 1 == @goal.evaluations or is_final(@goal, @samples_after(reported))
   }
 
   evaluations = @samples.size + 1
@@ -72,7 +73,9 @@ pub fn Search.advance(take self, reported: F64?) -> Step {
   var samples = earlier
   at = samples.partition_point(sample => sample.input < input)
   samples.insert(at, Sample { number: evaluations, input, value })
-  if evaluations < goal.evaluations and strategy.next_input(goal, samples) is some(next) {
+  if evaluations < goal.evaluations
+      and step_crossings(goal, samples).is_empty()
+      and strategy.next_input(goal, samples) is some(next) {
     return :continues(Search { goal, input: next, samples })
   }
 

@@ -38,6 +38,8 @@ fn run(terms: Terms, formula: fn(F64) -> F64) -> Run {
       expect answer == Answer { input, value, evaluations: tried.size }
     }
 
+    expect (step is :failed(Diagnosis { reason: :between_steps(_, _), .. }))
+      == (step is not :found(_) and not step_pairs(terms, values).is_empty())
     if step is :failed(diagnosis) { expect_true(diagnosis, terms, tried, values) }
     :continues(next) = step else return Run { tried, end: step }
     search = next
@@ -62,6 +64,17 @@ fn beside(terms: Terms, input: F64, direction: Int) -> F64 {
   multiple(step, index_of(step, input) + direction)
 }
 
+// Returns the neighboring allowed inputs that have results on opposite sides, lowest first.
+fn step_pairs(terms: Terms, values: [(F64, F64)]) -> List<[(F64, F64); 2]> {
+  if terms.step is none { return [] }
+  sorted = values.sorted_by(((input, _)) => input)
+  List
+    .filled_by(max(sorted.size - 1, 0), at => [sorted[at], sorted[at + 1]])
+    .filter(
+      ([a, b]) => (a.1 < terms.target) != (b.1 < terms.target) and beside(terms, a.0, 1) == b.0
+    )
+}
+
 // Checks a diagnosis against the caller's own record, in the words of README.md.
 fn expect_true(diagnosis: Diagnosis, terms: Terms, tried: [F64], values: [(F64, F64)]) {
   expect diagnosis.evaluations == tried.size
@@ -78,6 +91,11 @@ fn expect_true(diagnosis: Diagnosis, terms: Terms, tried: [F64], values: [(F64, 
   under = values.filter(((_, value)) => value < terms.target).map(((input, _)) => input)
   over = values.filter(((_, value)) => value > terms.target).map(((input, _)) => input)
   match diagnosis.reason {
+    :between_steps(from, to) => {
+      [a, b] = step_pairs(terms, values).min_by(pair => nearest_crossing(terms, pair) else 0.0)
+        else panic("there's no such pair")
+      expect from.input == a.0 and from.value == a.1 and to.input == b.0 and to.value == b.1
+    }
     :jump(Gap { low, high })
         | :errors_at_crossing(Gap { low, high })
         | :still_closing(Gap { low, high }) => {

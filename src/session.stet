@@ -8,9 +8,8 @@ part session_rules
 import ./diagnosis { Diagnosis }
 import ./goal { Goal, Terms }
 import ./protocol { Cause, Refusal, Reply, Request }
-import ./samples { is_exhausted }
 import ./search { Answer, Search }
-import ./truth { is_true }
+import ./truth { is_final, is_true }
 
 pub const max_stacks = 1000
 pub const max_depth = 16

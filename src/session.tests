@@ -54,15 +54,18 @@ test "a diagnosis says where the crossing is, and what came closest" {
     == "failed a still_closing from=10 to=11 closest=10 value=4 evaluations=2\n"
 }
 
-// Answers each `try` from the formula, and returns the line that ends the search.
-fn ending(call: Str, formula: fn(F64) -> F64) -> Text {
-  var session = Session(), line = session.say("seek a {call}")
+// Answers each `try` from the formula. Returns the inputs as they were sent, and the last line.
+fn play(call: Str, formula: fn(F64) -> F64) -> (List<Text>, Text) {
+  var session = Session(), line = session.say("seek a {call}"), tries = List<Text>()
   while line.words().list() is ["try", _, ticket, input] {
+    tries.push(input)
     line = session.say("value a {ticket} {formula(input.to_float() else panic("not a number"))}")
   }
 
-  line
+  (tries, line)
 }
+
+fn ending(call: Str, formula: fn(F64) -> F64) -> Text { play(call, formula).1 }
 
 test "the caller is told why each kind of formula had no answer" {
   expect ending(terms, x => if x < 20.0 { 3.0 } else { 9.0 })
@@ -79,6 +82,65 @@ test "the caller is told why each kind of formula had no answer" {
 test "the closest result is named even when the target dwarfs them all" {
   expect ending("target=1e20 start=10 low=0 high=100", x => x)
     == "failed a no_crossing closest=100 value=100 evaluations=200\n"
+}
+
+test "whole units break even, or the caller is told which two they fall between" {
+  units = "target=0 start=100 low=0 high=100000 step=1"
+  (tries, line) = play(units, x => 7.5 * x - 6001.0)
+  expect tries.size <= 20 and tries.all(input => input.to_int() is not none)
+  expect line
+    == "failed a between_steps from=800 from_value=-1 to=801 to_value=6.5 closest=800 value=-1"
+      + " evaluations={tries.size}\n"
+
+  (exact_tries, exact_line) = play(units, x => 7.5 * x - 6000.0)
+  expect exact_line == "found a input=800 value=0 evaluations={exact_tries.size}\n"
+}
+
+fn profit(price: F64) -> F64 { (price - 4.0) * 800.0 - 6232.0 }
+
+test "a price is sought in cents, however the step is written" {
+  price = "target=0 start=10.004 low=0 high=100"
+  (tries, line) = play("{price} step=0.01", profit)
+  expect tries[0] == "10" and tries.all(input => (input.cut('.').1 else "").size <= 2)
+  expect line == "found a input=11.79 value={profit(11.79)} evaluations={tries.size}\n"
+  expect play("{price} step=1e-2", profit) == (tries, line)
+}
+
+test "both limits are the lowest and the highest allowed inputs" {
+  (tries, line) = play("target=5 start=0.3 low=0.05 high=0.3 step=0.1", _ => 1.0)
+  expect tries[0] == "0.3" and tries.sorted() == ["0.1", "0.2", "0.3"]
+  expect line == "failed a no_crossing closest=0.1 value=1 evaluations=3\n"
+}
+
+test "results with an error between them aren't between steps" {
+  (tries, line) = play("target=0 start=1.5 low=1 high=3 step=1", x => if x == 2.0 {
+    F64.nan()
+  } else {
+    1.5 * x - 2.5
+  })
+
+  expect tries[0] == "1"
+  expect line == "failed a errors_at_crossing from=1 to=3 closest=1 value=-1 evaluations=3\n"
+}
+
+test "the last evaluation can put the target between steps" {
+  expect ending("target=0 start=-1 low=-1 high=0.5 step=1 evaluations=2", x => 5.0 * x + 2.0)
+    == "failed a between_steps from=-1 from_value=-3 to=0 to_value=2 closest=0 value=2 evaluations=2\n"
+}
+
+test "a step that can't be used is refused" {
+  (more, reply) = each(
+    ("high=9 step=inf", "refused r not_finite"),
+    ("high=9 step=nan", "refused r not_finite"),
+    ("high=9 step=0", "refused r bad_step"),
+    ("high=9 step=0 evaluations=0", "refused r bad_evaluation_count"),
+    ("high=9 step=1e-10", "refused r step_too_fine"),
+    ("high=2e13 step=0.01", "refused r step_too_fine"),
+    ("high=0.8 step=1", "refused r no_steps"),
+    ("high=1e13 step=0.01", "try r 1 0.5"),
+  )
+  var session = Session()
+  expect session.say("seek r target=0 start=0.5 low=0.2 {more}") == "{reply}\n"
 }
 
 test "a search nests in one that's open, one at a time" {

@@ -27,7 +27,7 @@ spec fn Session.bears_out(self, request: Request, name: Str, diagnosis: Diagnosi
         and waiting.ticket == ticket
         and is_true(diagnosis, waiting.search.goal, samples)
         and (samples.size == waiting.search.goal.evaluations
-          or is_exhausted(waiting.search.goal, samples))
+          or is_final(waiting.search.goal, samples))
     }
 }
 

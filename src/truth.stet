@@ -3,7 +3,7 @@
 import ./between { are_neighbors }
 import ./diagnosis { Diagnosis, Reason }
 import ./goal { Goal }
-import ./samples { Gap, Sample, all_miss, is_untried }
+import ./samples { Gap, Sample, all_miss, is_exhausted, is_untried }
 
 pub spec fn is_true(diagnosis: Diagnosis, goal: Goal, samples: [Sample]) -> Bool {
   opaque
@@ -17,9 +17,11 @@ pub spec fn is_true(diagnosis: Diagnosis, goal: Goal, samples: [Sample]) -> Bool
 pub spec fn applies(reason: Reason, goal: Goal, samples: [Sample]) -> Bool {
   has_run_out = samples.size == goal.evaluations
   has_tried_limits = not is_untried(samples, goal.low) and not is_untried(samples, goal.high)
-  match reason {
-    :jump(gap) =>
-      is_nearest_crossing(gap, goal, samples) and are_neighbors(goal.grid, gap.low, gap.high)
+  (reason is :between_steps(_, _)) == falls_between_steps(goal, samples) and match reason {
+    :between_steps(from, to) => is_nearest_step_across(goal, samples, from, to)
+    :jump(gap) => goal.grid is none
+      and is_nearest_crossing(gap, goal, samples)
+      and are_neighbors(goal.grid, gap.low, gap.high)
     :errors_at_crossing(gap) =>
       is_nearest_crossing(gap, goal, samples) and was_entered(gap, samples)
     :still_closing(gap) => is_nearest_crossing(gap, goal, samples)
@@ -30,6 +32,11 @@ pub spec fn applies(reason: Reason, goal: Goal, samples: [Sample]) -> Bool {
     :no_crossing => are_on_one_side(goal, samples) and has_tried_limits
     :all_errors => are_all_errors(samples)
   }
+}
+
+// Whether a search with no answer is over, even if it has evaluations left.
+pub spec fn is_final(goal: Goal, samples: [Sample]) -> Bool {
+  is_exhausted(goal, samples) or falls_between_steps(goal, samples)
 }
 
 pub spec fn are_all_errors(samples: [Sample]) -> Bool {
@@ -46,6 +53,10 @@ pub spec fn is_as_near(goal: Goal, a: Sample, b: Sample) -> Bool {
     } else {
       true
     }
+}
+
+pub spec fn is_either_as_near(goal: Goal, a: Sample, b: Sample, other: Sample) -> Bool {
+  is_as_near(goal, a, other) or is_as_near(goal, b, other)
 }
 
 pub spec fn is_closest(closest: Sample?, goal: Goal, samples: [Sample]) -> Bool {
@@ -78,8 +89,7 @@ pub spec fn none_is_nearer(goal: Goal, samples: [Sample], a: Sample, b: Sample) 
   every c in samples {
     every d in samples {
       if cross(goal, samples, c, d) {
-        (is_as_near(goal, a, c) or is_as_near(goal, b, c))
-          and (is_as_near(goal, a, d) or is_as_near(goal, b, d))
+        is_either_as_near(goal, a, b, c) and is_either_as_near(goal, a, b, d)
       }
     }
   }
@@ -98,4 +108,32 @@ pub spec fn is_nearest_crossing(gap: Gap, goal: Goal, samples: [Sample]) -> Bool
 
 pub spec fn was_entered(gap: Gap, samples: [Sample]) -> Bool {
   any sample in samples { gap.low < sample.input < gap.high }
+}
+
+// Whether `b` is the next multiple of the step after `a`, and on the other side of the target.
+pub spec fn step_across(goal: Goal, a: Sample, b: Sample) -> Bool {
+  goal.grid is not none
+    and a.input < b.input
+    and are_neighbors(goal.grid, a.input, b.input)
+    and are_opposite(goal, a, b)
+}
+
+pub spec fn falls_between_steps(goal: Goal, samples: [Sample]) -> Bool {
+  any a in samples {
+    any b in samples { step_across(goal, a, b) }
+  }
+}
+
+// Whether the two are samples that step across, and no others that do have a nearer end.
+pub spec fn is_nearest_step_across(goal: Goal, samples: [Sample], a: Sample, b: Sample) -> Bool {
+  (any sample in samples { identical(sample, a) })
+    and (any sample in samples { identical(sample, b) })
+    and step_across(goal, a, b)
+    and every c in samples {
+      every d in samples {
+        if step_across(goal, c, d) {
+          is_either_as_near(goal, a, b, c) and is_either_as_near(goal, a, b, d)
+        }
+      }
+    }
 }
