@@ -42,7 +42,11 @@ pub fn middle(grid: Grid?, low: F64, high: F64) -> F64? {
 // floats in under 80 steps, where plain halving takes over a thousand to get to zero.
 pub fn split(grid: Grid?, low: F64, high: F64, scale: F64) -> F64? {
   proved require are_covered(grid, low, high)
-  claim if result is some(x) { low < x < high and is_on(grid, x) }
+  claim if result is some(x) {
+    low < x < high and is_on(grid, x)
+  } else {
+    are_neighbors(grid, low, high)
+  }
 
   guess = if low >= 0.0 {
     split_magnitudes(low.abs(), high, scale)

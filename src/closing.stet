@@ -12,8 +12,15 @@ pub fn next_input(goal: Goal, samples: [Sample], crossing: Crossing) -> F64? {
   claim if result is some(input) { is_available(goal, samples, input) }
 
   if crossing.error_count() > 0 { return next_among_errors(goal, samples, crossing) }
-  gap = gap_after(samples, crossing.left)
-  guess = estimate(goal.target, samples, crossing)
+  narrow(goal, samples, crossing.left, goal.target)
+}
+
+// Returns an input between this sample and the next, aimed at where the formula passes `level`.
+pub fn narrow(goal: Goal, samples: [Sample], left: Int, level: F64) -> F64? {
+  proved require are_within(samples, goal), 0 <= left < samples.size - 1
+
+  gap = gap_after(samples, left)
+  guess = estimate(level, samples, Crossing { left, right: left + 1 })
     else return between.split(goal.grid, gap.low, gap.high, widening.first_step(goal))
   between.nearest(goal.grid, gap.low, gap.high, guess)
 }

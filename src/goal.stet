@@ -3,6 +3,9 @@ import ./grid { Grid, are_covered, is_on, nearer }
 
 pub const max_evaluations = 1000
 
+// Which answer to look for, if several inputs meet the target.
+pub type Preference = lowest | highest
+
 // A call as it arrives, before it's checked.
 pub data Terms {
   target: F64,
@@ -12,6 +15,7 @@ pub data Terms {
   tolerance: F64,  // how far a result may be from the target
   evaluations: Int,
   step: F64? = none,  // Only its whole multiples may be tried.
+  prefer: Preference? = none,
 }
 
 pub type Flaw =
@@ -23,6 +27,7 @@ pub type Flaw =
   | bad_step
   | step_too_fine
   | no_steps
+  | step_needed
 
 pub fn Terms.flaw(self) -> Flaw? {
   claim (result is none)
@@ -30,7 +35,7 @@ pub fn Terms.flaw(self) -> Flaw? {
       and @low <= @start <= @high
       and @tolerance >= 0.0
       and 1 <= @evaluations <= 1000
-      and (@step is none or @has_steps()))
+      and ((@step is none and @prefer is none) or @has_steps()))
 
   if not (@target.is_finite() and @start.is_finite() and @tolerance.is_finite()) {
     return :not_finite
@@ -43,7 +48,7 @@ pub fn Terms.flaw(self) -> Flaw? {
   if @tolerance < 0.0 { return :negative_tolerance }
   if not (1 <= @evaluations <= max_evaluations) { return :bad_evaluation_count }
 
-  step = @step else return none
+  step = @step else return if @prefer is none { none } else { :step_needed }
   if step <= 0.0 { return :bad_step }
   grid = Grid.of(step) else return :step_too_fine
   if not (grid.covers(@low) and grid.covers(@high)) { return :step_too_fine }
@@ -76,6 +81,7 @@ pub type Goal {
   pub readonly tolerance: F64,
   pub readonly evaluations: Int,
   pub readonly grid: Grid?,
+  pub readonly prefer: Preference?,
 }
   claim @target.is_finite() and @low.is_finite() and @high.is_finite()
   claim @tolerance.is_finite() and @tolerance >= 0.0
@@ -87,9 +93,9 @@ pub fn Goal.new(terms: Terms) -> Goal {
   proved require terms.flaw() is none
   claim result.is_for(terms)
 
-  Terms { target, start, low, high, tolerance, evaluations, .. } = terms
+  Terms { target, start, low, high, tolerance, evaluations, prefer, .. } = terms
   grid = terms.grid()
-    else return Goal { target, start, low, high, tolerance, evaluations, grid: none }
+    else return Goal { target, start, low, high, tolerance, evaluations, grid: none, prefer }
   lowest = grid.around(low).1
   highest = grid.around(high).0
   (below, above) = grid.around(start)
@@ -101,7 +107,7 @@ pub fn Goal.new(terms: Terms) -> Goal {
     nearer(start, below, above)
   }
 
-  Goal { target, start: first, low: lowest, high: highest, tolerance, evaluations, grid }
+  Goal { target, start: first, low: lowest, high: highest, tolerance, evaluations, grid, prefer }
 }
 
 pub spec fn Goal.allows(self, input: F64) -> Bool { @low <= input <= @high and is_on(@grid, input) }
@@ -113,6 +119,7 @@ pub spec fn Goal.is_for(self, terms: Terms) -> Bool {
   identical(@target, terms.target)
     and identical(@tolerance, terms.tolerance)
     and @evaluations == terms.evaluations
+    and @prefer == terms.prefer
     and identical(@grid, terms.grid())
     and (@grid is none) == (terms.step is none)
     and (every input: F64 { @allows(input) == terms.allows(input) })

@@ -40,6 +40,8 @@ test "each flaw of a step is named, after the other terms' flaws" {
   expect Terms { ..terms, step: 0.01, low: -2e13 }.flaw() == :step_too_fine
   expect Terms { ..terms, step: 1e20, low: 1.0, high: 2e15 }.flaw() == :step_too_fine
   expect Terms { ..terms, step: each(3.0, 1e20), low: 0.5 }.flaw() == :no_steps
+  expect Terms { ..terms, prefer: :lowest, evaluations: 0 }.flaw() == :bad_evaluation_count
+  expect Terms { ..terms, prefer: each(Preference.all) }.flaw() == :step_needed
 }
 
 // Returns the lowest allowed input, the first to be tried, and the highest.

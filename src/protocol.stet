@@ -1,6 +1,6 @@
 // The lines that a caller and the server exchange. README.md describes them.
 import ./diagnosis { Diagnosis, Reason }
-import ./goal { Flaw, Terms }
+import ./goal { Flaw, Preference, Terms }
 import ./samples { Gap, Sample }
 import ./search { Answer }
 
@@ -78,7 +78,7 @@ fn parse_count(word: Str) -> Int? {
 fn parse_terms(words: [Str]) -> Terms? {
   var target: F64? = none, start: F64? = none, low: F64? = none, high: F64? = none
   var tolerance = default_tolerance, evaluations = default_evaluations, keys = List<Str>()
-  var step: F64? = none
+  var step: F64? = none, prefer: Preference? = none
   for word in words {
     (key, rest) = word.cut('=')
     text = try rest
@@ -92,6 +92,7 @@ fn parse_terms(words: [Str]) -> Terms? {
       "tolerance" => tolerance = try parse_number(text)
       "evaluations" => evaluations = try parse_count(text)
       "step" => step = try parse_number(text)
+      "prefer" => prefer = try Preference.from_name(text)
       else => return none
     }
   }
@@ -104,6 +105,7 @@ fn parse_terms(words: [Str]) -> Terms? {
     tolerance,
     evaluations,
     step,
+    prefer,
   }
 }
 
@@ -114,8 +116,8 @@ pub fn lines(replies: [Reply]) -> Text { replies.map(reply => reply.line()).join
 fn Reply.line(self) -> Text {
   match self {
     :evaluate(name, ticket, input) => "try {name} {ticket} {input}\n"
-    :found(name, Answer { input, value, evaluations }) =>
-      "found {name} input={input} value={value} evaluations={evaluations}\n"
+    :found(name, Answer { input, value, evaluations, settled }) =>
+      "found {name} input={input} value={value} evaluations={evaluations}{settled_words(settled)}\n"
     :failed(name, Diagnosis { reason, closest, evaluations }) =>
       "failed {name} {reason_words(reason)}{closest_words(closest)} evaluations={evaluations}\n"
     :stopped(name, cause, evaluations) => "failed {name} {cause.name} evaluations={evaluations}\n"
@@ -124,6 +126,12 @@ fn Reply.line(self) -> Text {
     :ignored(name) => "ignored {name}\n"
     :pong => "pong\n"
   }
+}
+
+table settled_words(settled: Bool?) -> Str {
+  none        => ""
+  some(true)  => " settled=yes"
+  some(false) => " settled=no"
 }
 
 fn reason_words(reason: Reason) -> Text {

@@ -20,6 +20,10 @@ test "a term that's missing, unknown, repeated or not a number is an error" {
     "seek a {required}".replace(each("target=1", "start=2", "low=-3", "high=4e2"), "")
   ) is none
   extra = each(
+    "prefer=",
+    "prefer=Lowest",
+    "prefer=nearest",
+    "prefer=lowest prefer=lowest",
     "step=",
     "step=1 step=1",
     "tolerence=1",
@@ -87,7 +91,7 @@ test "each cause and refusal is written as README.md says" {
   expect Flaw.all.map(flaw => Reply.invalid("a", flaw).line())
     == (
       "not_finite limits_reversed start_outside_limits negative_tolerance bad_evaluation_count"
-        + " bad_step step_too_fine no_steps"
+        + " bad_step step_too_fine no_steps step_needed"
     ).words().map(word => "refused a {word}\n")
   expect Refusal.all.map(refusal => Reply.refused("a", refusal).line())
     == "name_in_use busy no_parent parent_busy too_deep".words().map(word => "refused a {word}\n")

@@ -14,6 +14,10 @@ pub fn Sample.miss(self, goal: Goal) -> F64 {
   if @value is some(value) { (value - goal.target).abs() } else { F64.infinity() }
 }
 
+pub fn Sample.is_answer(self, goal: Goal) -> Bool {
+  @value is some(value) and goal.is_met_by(value)
+}
+
 // Compare samples by this, since results that are tiny beside the target all have the same `miss`.
 pub fn Sample.is_nearer(self, other: Sample, goal: Goal) -> Bool {
   near = @value else return false

@@ -2,8 +2,9 @@
 import ./diagnosis { Diagnosis, diagnose, step_crossings }
 import ./goal { Goal }
 import ./samples { Sample, all_miss, are_in_order, are_within, is_untried }
+import ./settling
 import ./strategy
-import ./truth { falls_between_steps, is_final, is_true }
+import ./truth { falls_between_steps, has_settled_answer, is_final, is_true, is_true_answer }
 
 pub type Search {
   pub readonly goal: Goal,
@@ -20,10 +21,24 @@ pub type Search {
   claim is_untried(@samples, @input)
   claim are_in_order(@samples)
 
-  // It's still open only because no result has been an answer, and the target isn't between steps.
-  claim all_miss(@samples, @goal) and not falls_between_steps(@goal, @samples)
+  claim every sample in @samples {
+    if sample.value is some(value) { value.is_finite() }
+  }
 
-pub data Answer { input: F64, value: F64, evaluations: Int }
+  // It's still open only because it has no answer and the target isn't between steps, or because it
+  // has yet to settle the answer that the caller prefers.
+  claim if all_miss(@samples, @goal) {
+    not falls_between_steps(@goal, @samples)
+  } else {
+    @goal.prefer is not none and not has_settled_answer(@goal, @samples)
+  }
+
+pub data Answer {
+  input: F64,
+  value: F64,
+  evaluations: Int,
+  settled: Bool? = none,  // only for a search with a preference
+}
 
 pub type Step = continues(Search) | found(Answer) | failed(Diagnosis)
 
@@ -38,13 +53,23 @@ pub spec fn Search.samples_after(self, reported: F64?) -> [Sample] {
 
 // Takes the result for `input`. None, an infinity and a NaN all mean that the formula failed there.
 pub fn Search.advance(take self, reported: F64?) -> Step {
-  // It succeeds exactly when the caller's own result is within the tolerance.
-  claim (result is :found(_))
-    == (reported is some(number)
-      and number.is_finite()
-      and (number - @goal.target).abs() <= @goal.tolerance)
+  // With no preference, it succeeds exactly when the caller's own result is within the tolerance.
+  claim if @goal.prefer is none {
+    (result is :found(_))
+      == (reported is some(number)
+        and number.is_finite()
+        and (number - @goal.target).abs() <= @goal.tolerance)
+  }
+
   claim if result is :found(answer) {
-    answer.input == @input and answer.value == reported and answer.evaluations == @samples.size + 1
+    if @goal.prefer is none {
+      answer.input == @input
+        and answer.value == reported
+        and answer.evaluations == @samples.size + 1
+        and answer.settled is none
+    } else {
+      is_true_answer(answer, @goal, @samples_after(reported))
+    }
   }
 
   // Every result uses up one evaluation, even an error, and the goal never changes.
@@ -65,7 +90,7 @@ pub fn Search.advance(take self, reported: F64?) -> Step {
 
   evaluations = @samples.size + 1
   value: F64? = if reported is some(number) and number.is_finite() { number } else { none }
-  if value is some(number) and @goal.is_met_by(number) {
+  if @goal.prefer is none and value is some(number) and @goal.is_met_by(number) {
     return :found(Answer { input: @input, value: number, evaluations })
   }
 
@@ -73,6 +98,20 @@ pub fn Search.advance(take self, reported: F64?) -> Step {
   var samples = earlier
   at = samples.partition_point(sample => sample.input < input)
   samples.insert(at, Sample { number: evaluations, input, value })
+  if goal.prefer is some(prefer) and settling.find_answer(goal, samples, prefer) is some(best) {
+    further = settling.next_input(goal, samples, prefer, best)
+    if evaluations < goal.evaluations and further is some(next) {
+      return :continues(Search { goal, input: next, samples })
+    }
+
+    return :found(Answer {
+      input: samples[best].input,
+      value: samples[best].value else panic("an answer has a value"),
+      evaluations,
+      settled: further is none,
+    })
+  }
+
   if evaluations < goal.evaluations
       and step_crossings(goal, samples).is_empty()
       and strategy.next_input(goal, samples) is some(next) {

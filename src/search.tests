@@ -1,6 +1,6 @@
 import random
 import ./diagnosis { Reason }
-import ./goal { Terms }
+import ./goal { Preference, Terms }
 import ./samples { Gap }
 
 const usual = Terms {
@@ -33,17 +33,28 @@ fn run(terms: Terms, formula: fn(F64) -> F64) -> Run {
     value = formula(input)
     if value.is_finite() { values.push((input, value)) }
     step = search.advance(value)
-    expect (step is :found(_)) == ((value - terms.target).abs() <= terms.tolerance)
-    if step is :found(answer) {
-      expect answer == Answer { input, value, evaluations: tried.size }
-    }
-
+    best = best_answer(terms, tried, values)
+    is_over = best is some(answer) and (answer.settled != false or tried.size == terms.evaluations)
+    expect (step is :found(_)) == is_over
+    if step is :found(answer) { expect answer == best }
     expect (step is :failed(Diagnosis { reason: :between_steps(_, _), .. }))
-      == (step is not :found(_) and not step_pairs(terms, values).is_empty())
+      == (best is none and not step_pairs(terms, values).is_empty())
     if step is :failed(diagnosis) { expect_true(diagnosis, terms, tried, values) }
     :continues(next) = step else return Run { tried, end: step }
     search = next
   }
+}
+
+// Returns the answer so far, from the caller's own record.
+fn best_answer(terms: Terms, tried: [F64], values: [(F64, F64)]) -> Answer? {
+  direction = if terms.prefer == :highest { 1 } else { -1 }
+  (input, value) = try values
+    .filter(((_, value)) => (value - terms.target).abs() <= terms.tolerance)
+    .max_by(((input, _)) => input * F64(direction))
+  settled = terms.prefer.map(
+    _ => is_at_limit(terms, input, direction) or tried.has(beside(terms, input, direction))
+  )
+  Answer { input, value, evaluations: tried.size, settled }
 }
 
 // The caller's own idea of a step's multiples, which it works out in decimal.
@@ -447,4 +458,40 @@ test "with any step, the rules hold for noise" (seed: u64) {
   terms = Terms { ..random_steps(edit rng), evaluations: 1 + rng.below(60) }
   bias = rng.float().powi(3)
   _ = run(terms, _ => if rng.below(3) == 0 { error } else { rng.float() - bias })
+}
+
+test "with a preference, the rules hold for noise that often meets the target" (seed: u64) {
+  var rng = random.new(seed)
+  terms = Terms {
+    ..random_steps(edit rng),
+    tolerance: rng.float() / 2.0,
+    evaluations: 1 + rng.below(60),
+    prefer: rng.choice(Preference.all),
+  }
+
+  _ = run(terms, _ => if rng.below(4) == 0 { error } else { rng.float() - 0.3 })
+}
+
+// Expects this answer, settled, in at most `budget` evaluations.
+fn expect_settled(terms: Terms, input: F64, budget: Int, formula: fn(F64) -> F64) {
+  end = run(terms, formula).end
+  expect end is :found(answer) and answer.input == input and answer.settled == true
+  expect end is :found(answer) and answer.evaluations <= budget
+}
+
+test "a lone answer is settled by one more evaluation" {
+  plain = run(whole, x => x.powi(3) - 8e9).tried
+  prefer = each(Preference.all)
+  expect_settled(Terms { ..whole, prefer }, 2000.0, plain.size + 1, x => x.powi(3) - 8e9)
+}
+
+test "on a smooth curve, either end of a long run of answers is soon settled" {
+  terms = Terms { ..usual, start: 10.0, tolerance: 75.0, step: 0.0001 }
+  expect_settled(Terms { ..terms, prefer: :lowest }, 18.0278, 15, x => x * x - 400.0)
+  expect_settled(Terms { ..terms, prefer: :highest }, 21.7944, 15, x => 400.0 - x * x)
+}
+
+test "an error just beyond an answer settles it" {
+  terms = Terms { ..whole, start: 100.0, prefer: :lowest }
+  expect_settled(terms, 42.0, 20, x => if x < 42.0 { error } else { 0.0 })
 }

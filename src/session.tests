@@ -137,10 +137,47 @@ test "a step that can't be used is refused" {
     ("high=9 step=1e-10", "refused r step_too_fine"),
     ("high=2e13 step=0.01", "refused r step_too_fine"),
     ("high=0.8 step=1", "refused r no_steps"),
+    ("high=9 prefer=lowest", "refused r step_needed"),
     ("high=1e13 step=0.01", "try r 1 0.5"),
   )
   var session = Session()
   expect session.say("seek r target=0 start=0.5 low=0.2 {more}") == "{reply}\n"
+}
+
+fn balance(month: F64) -> F64 { max(0.0, 10_000.0 - 240.0 * month) }
+
+test "the first month in which a loan is paid off is found, or the last" {
+  months = "target=0 start=120 low=1 high=480 step=1"
+  (tries, line) = play("{months} prefer=lowest", balance)
+  expect tries.has("41") and tries.size <= 25
+  expect line == "found a input=42 value=0 evaluations={tries.size} settled=yes\n"
+  expect ending("{months} prefer=lowest evaluations={tries.size}", balance) == line
+  expect ending("{months} prefer=lowest evaluations=1", balance)
+    == "found a input=120 value=0 evaluations=1 settled=no\n"
+
+  (rising, last) = play("{months} prefer=highest", balance)
+  expect last == "found a input=480 value=0 evaluations={rising.size} settled=yes\n"
+  expect ending(months, balance) == "found a input=120 value=0 evaluations=1\n"
+}
+
+test "a search that holds an answer is stopped like any other, and passes on no terms" {
+  var session = Session()
+  expect session.say("seek a target=0 start=5 low=0 high=9 step=1 prefer=lowest") == "try a 1 5\n"
+  expect session.say("value a 1 0").starts_with("try a 2 ")
+  expect session.say("seek a/b target=0 start=0.5 low=0 high=1") == "try a/b 3 0.5\n"
+  expect protocol.lines(session.endings(:shutdown))
+    == "failed a/b shutdown evaluations=0\nfailed a shutdown evaluations=1\n"
+  expect session.say("cancel a")
+    == "failed a/b abandoned evaluations=0\nfailed a canceled evaluations=1\n"
+}
+
+test "a nested search that holds an answer is abandoned with its evaluation" {
+  var session = Session()
+  _ = session.say("seek a {terms}")
+  _ = session.say("seek a/b {terms} step=1 prefer=highest")
+  expect session.say("value a/b 2 5").starts_with("try a/b 3 ")
+  expect session.say("value a 1 5")
+    == "failed a/b abandoned evaluations=1\nfound a input=10 value=5 evaluations=1\n"
 }
 
 test "a search nests in one that's open, one at a time" {

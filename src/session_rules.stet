@@ -2,17 +2,25 @@
 part of session
 
 // Whether this reply is an answer that the request earned: the request gives the result for the
-// very input that was asked for under its ticket, and that result is within the tolerance.
+// very input that was asked for under its ticket, and that result is within the tolerance. With a
+// preference, the answer is instead the best among that result and the search's earlier ones.
 spec fn Session.has_earned(self, request: Request, name: Str, answer: Answer) -> Bool {
-  request is :result(given_name, ticket, some(value))
+  request is :result(given_name, ticket, reported)
     and given_name == name
-    and answer.value == value
     and any waiting in @stack(name) {
+      goal = waiting.search.goal
       waiting.name == name
         and waiting.ticket == ticket
-        and answer.input == waiting.search.input
-        and answer.evaluations == waiting.search.samples.size + 1
-        and (value - waiting.search.goal.target).abs() <= waiting.search.goal.tolerance
+        and if goal.prefer is none {
+          reported is some(value)
+            and answer.value == value
+            and answer.input == waiting.search.input
+            and answer.evaluations == waiting.search.samples.size + 1
+            and answer.settled is none
+            and (value - goal.target).abs() <= goal.tolerance
+        } else {
+          is_true_answer(answer, goal, waiting.search.samples_after(reported))
+        }
     }
 }
 

@@ -1,9 +1,10 @@
-// What makes a diagnosis true, as README.md's table puts it. Only claims use this, and it calls
-// none of the code that it judges.
+// What makes a diagnosis or a preferred answer true, as README.md puts it. Only claims use this,
+// and it calls none of the code that it judges.
 import ./between { are_neighbors }
 import ./diagnosis { Diagnosis, Reason }
-import ./goal { Goal }
+import ./goal { Goal, Preference }
 import ./samples { Gap, Sample, all_miss, is_exhausted, is_untried }
+import ./search { Answer }
 
 pub spec fn is_true(diagnosis: Diagnosis, goal: Goal, samples: [Sample]) -> Bool {
   opaque
@@ -136,4 +137,53 @@ pub spec fn is_nearest_step_across(goal: Goal, samples: [Sample], a: Sample, b: 
         }
       }
     }
+}
+
+pub spec fn meets(goal: Goal, sample: Sample) -> Bool {
+  sample.value is some(value) and (value - goal.target).abs() <= goal.tolerance
+}
+
+// Whether `a` is farther than `b` in the direction that the caller prefers.
+pub spec fn is_beyond(prefer: Preference, a: F64, b: F64) -> Bool {
+  if prefer is :lowest { a < b } else { a > b }
+}
+
+// Whether this sample is the lowest or the highest whose result was within the tolerance.
+pub spec fn is_preferred(goal: Goal, samples: [Sample], prefer: Preference, best: Sample) -> Bool {
+  meets(goal, best) and every other in samples {
+    not (meets(goal, other) and is_beyond(prefer, other.input, best.input))
+  }
+}
+
+// Whether the input is the last that's allowed, or the allowed input just beyond it has been tried.
+pub spec fn is_settled(goal: Goal, samples: [Sample], prefer: Preference, input: F64) -> Bool {
+  match prefer {
+    :lowest => input == goal.low or any below in samples {
+      below.input < input and are_neighbors(goal.grid, below.input, input)
+    }
+    :highest => input == goal.high or any above in samples {
+      above.input > input and are_neighbors(goal.grid, input, above.input)
+    }
+  }
+}
+
+pub spec fn has_settled_answer(goal: Goal, samples: [Sample]) -> Bool {
+  goal.prefer is some(prefer) and any best in samples {
+    is_preferred(goal, samples, prefer, best) and is_settled(goal, samples, prefer, best.input)
+  }
+}
+
+// Whether a search with a preference may end with this answer.
+pub spec fn is_true_answer(answer: Answer, goal: Goal, samples: [Sample]) -> Bool {
+  opaque
+
+  goal.prefer is some(prefer)
+    and (any best in samples {
+      identical(best.input, answer.input)
+        and best.value == answer.value
+        and is_preferred(goal, samples, prefer, best)
+    })
+    and answer.evaluations == samples.size
+    and answer.settled == is_settled(goal, samples, prefer, answer.input)
+    and (answer.settled == true or samples.size == goal.evaluations)
 }

@@ -17,17 +17,37 @@ pub fn next_input(goal: Goal, samples: [Sample]) -> F64? {
 
   lowest = try samples.first()
   highest = try samples.last()
-  can_fall = lowest.input > goal.low
-  can_rise = highest.input < goal.high
-  if can_rise and (not can_fall or prefers_to_rise(goal, lowest, highest)) {
-    input = goal.start + next_reach(goal, highest.input - goal.start)
-    inside(goal, highest.input, goal.high, input) else goal.high
-  } else if can_fall {
-    input = goal.start - next_reach(goal, goal.start - lowest.input)
-    inside(goal, goal.low, lowest.input, input) else goal.low
+  if prefers_to_rise(goal, lowest, highest) {
+    above(goal, highest.input) else below(goal, lowest.input)
   } else {
-    none
+    below(goal, lowest.input) else above(goal, highest.input)
   }
+}
+
+// Returns the next input on from the highest that has been tried, or none if that's the limit.
+pub fn above(goal: Goal, highest: F64) -> F64? {
+  proved require goal.low <= highest <= goal.high
+  claim if result is some(input) {
+    input > highest and goal.allows(input)
+  } else {
+    highest == goal.high
+  }
+
+  if highest == goal.high { return none }
+  inside(goal, highest, goal.high, goal.start + next_reach(goal, highest - goal.start))
+    else goal.high
+}
+
+pub fn below(goal: Goal, lowest: F64) -> F64? {
+  proved require goal.low <= lowest <= goal.high
+  claim if result is some(input) {
+    input < lowest and goal.allows(input)
+  } else {
+    lowest == goal.low
+  }
+
+  if lowest == goal.low { return none }
+  inside(goal, goal.low, lowest, goal.start - next_reach(goal, goal.start - lowest)) else goal.low
 }
 
 // Returns an allowed input near the guess, if that lies between the two.
