@@ -6,6 +6,11 @@ import ./samples {
 }
 import ./widening
 
+// A formula can mislead the estimates again and again, so after this many evaluations a search with
+// a step just halves. That takes at most 51 more, to trap an answer and settle it too, and widening
+// takes at most 25 in all. So the default 200 are enough if the formula never turns or fails.
+const evaluations_before_halving = 100
+
 // Returns an input inside the crossing, or none if it can't be narrowed any further.
 pub fn next_input(goal: Goal, samples: [Sample], crossing: Crossing) -> F64? {
   proved require are_within(samples, goal), are_in_order(samples), crossing.fits(samples)
@@ -20,6 +25,10 @@ pub fn narrow(goal: Goal, samples: [Sample], left: Int, level: F64) -> F64? {
   proved require are_within(samples, goal), 0 <= left < samples.size - 1
 
   gap = gap_after(samples, left)
+  if goal.grid is not none and samples.size >= evaluations_before_halving {
+    return gap.middle(goal)
+  }
+
   guess = estimate(level, samples, Crossing { left, right: left + 1 })
     else return between.split(goal.grid, gap.low, gap.high, widening.first_step(goal))
   between.nearest(goal.grid, gap.low, gap.high, guess)

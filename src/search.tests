@@ -495,3 +495,62 @@ test "an error just beyond an answer settles it" {
   terms = Terms { ..whole, start: 100.0, prefer: :lowest }
   expect_settled(terms, 42.0, 20, x => if x < 42.0 { error } else { 0.0 })
 }
+
+// Returns the formula's shape, which never falls, at this many steps past its turning point.
+fn rising_shape(kind: Int, power: F64, steps: F64) -> F64 {
+  match kind {
+    0 => steps.abs().pow(power).copysign(steps)
+    1 => (steps.abs() + 1.0).ln().copysign(steps)
+    2 => if steps < 0.0 { -1e308 } else { steps.pow(power) }
+    3 => min(steps, 0.0)
+    4 => (steps / 10.0.pow(power)).floor()
+    else => (steps / 10.0.pow(power)).tanh()
+  }
+}
+
+test "with a step, a formula that never falls or never rises is solved, and settled" (seed: u64) {
+  var rng = random.new(seed)
+  drawn = random_steps(edit rng)
+  step = drawn.step else panic("it has one")
+  root = multiple(step, index_of(step, drawn.low + (drawn.high - drawn.low) * rng.float()))
+  (kind, power, sign) = (rng.below(6), 0.1 + rng.float() * 12.0, F64(rng.below(2) * 2 - 1))
+  offset = F64(rng.below(2)) / 2.0
+  terms = Terms {
+    ..drawn,
+    tolerance: F64(rng.below(2)) * 10.0.powi(rng.below(20) - 10),
+    prefer: Preference.all.get(rng.below(3)),
+  }
+
+  Run { end, .. } = run(
+    terms,
+    x => sign * rising_shape(kind, power, F64(index_of(step, x) - index_of(step, root)) + offset),
+  )
+  expect_conclusive(end)
+}
+
+// For a formula that never falls or never rises, `run` has shown that each of these is the truth
+// about every allowed input.
+fn expect_conclusive(end: Step) {
+  expect match end {
+    :found(answer) => answer.settled != false
+    :failed(diagnosis) => diagnosis.reason is :between_steps(_, _) | :no_crossing
+    :continues(_) => false
+  }
+}
+
+// The caller makes up a rising formula as it goes. Time after time it seems about to meet the
+// target, which draws tries that barely narrow the crossing.
+test "with a step, the default evaluations are enough for a formula that's made to stall them" {
+  (share, prefer) = (each(0.02, 0.05, 0.08, 0.12), each(none, some(Preference.lowest)))
+  terms = Terms { ..whole, start: each(0.0, -1e15), low: -1e15, high: 1e15, tolerance: 0.0, prefer }
+  var low = -2e15, high = 2e15, under = -1e300, was_over = false
+  Run { end, .. } = run(terms, x => {
+    if x < low { return -1e300 }
+    was_over = x == 1e15 or (high <= 1e15 and not was_over and x - low > (high - low) / 8.0)
+    if was_over { high = x } else { low = x }
+    if not was_over and high <= 1e15 { under *= share }
+    if was_over { -under } else { under }
+  })
+
+  expect_conclusive(end)
+}
