@@ -4,8 +4,8 @@ import ./samples {
   Crossing, Gap, Sample, all_miss, are_in_order, are_within, crossings, find_nearest, is_crossing,
 }
 import ./truth {
-  applies, are_all_errors, cross, is_either_as_near, is_nearest_crossing, is_final, is_true,
-  none_is_nearer,
+  applies, are_all_errors, cross, falls_between_steps, is_either_as_near, is_final,
+  is_nearest_crossing, is_nearest_step_across, is_true, none_is_nearer, step_across,
 }
 
 // Where a reason has two ends, their results are on opposite sides of the target.
@@ -39,12 +39,42 @@ pub fn diagnose(goal: Goal, samples: [Sample]) -> Diagnosis {
 
 // Returns the crossings whose ends are neighboring multiples of the step.
 pub fn step_crossings(goal: Goal, samples: [Sample]) -> List<Crossing> {
-  proved require are_within(samples, goal)
+  proved require are_within(samples, goal), are_in_order(samples), all_miss(samples, goal)
+  claim every crossing in result {
+    is_crossing(goal, samples, crossing)
+      and step_across(goal, samples[crossing.left], samples[crossing.right])
+  }
+
+  claim every left in 0..samples.size {
+    every right in 0..samples.size {
+      if step_across(goal, samples[left], samples[right]) { result.has(Crossing { left, right }) }
+    }
+  }
+
+  claim result.is_empty() == not falls_between_steps(goal, samples)
 
   var found = List<Crossing>()
   if goal.grid is none { return found }
-  for crossing in crossings(goal, samples) {
+  all = crossings(goal, samples)
+  for at, crossing in all {
+    invariant every each in found {
+      is_crossing(goal, samples, each)
+        and step_across(goal, samples[each.left], samples[each.right])
+    }
+
+    invariant every each in all[..at] {
+      if step_across(goal, samples[each.left], samples[each.right]) { found.has(each) }
+    }
+
     if crossing.span(samples).is_empty(goal) { found.push(crossing) }
+  }
+
+  prove every left in 0..samples.size {
+    every right in 0..samples.size {
+      if step_across(goal, samples[left], samples[right]) {
+        is_crossing(goal, samples, Crossing { left, right })
+      }
+    }
   }
 
   found
@@ -59,6 +89,7 @@ fn reason_for(goal: Goal, samples: [Sample]) -> Reason {
   claim applies(result, goal, samples)
 
   if nearest_of(goal, samples, step_crossings(goal, samples)) is some(crossing) {
+    prove is_nearest_step_across(goal, samples, samples[crossing.left], samples[crossing.right])
     return :between_steps(samples[crossing.left], samples[crossing.right])
   }
 

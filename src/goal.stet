@@ -1,5 +1,5 @@
 // What a caller asks of one search.
-import ./grid { Grid, are_covered, is_on, nearer }
+import ./grid { Grid, are_covered, is_on }
 
 pub const max_evaluations = 1000
 
@@ -96,18 +96,16 @@ pub fn Goal.new(terms: Terms) -> Goal {
   Terms { target, start, low, high, tolerance, evaluations, prefer, .. } = terms
   grid = terms.grid()
     else return Goal { target, start, low, high, tolerance, evaluations, grid: none, prefer }
-  lowest = grid.around(low).1
-  highest = grid.around(high).0
-  (below, above) = grid.around(start)
-  first = if below < low {
-    above
-  } else if above > high {
-    below
-  } else {
-    nearer(start, below, above)
+  Goal {
+    target,
+    start: grid.nearest(start, low, high),
+    low: grid.around(low).1,
+    high: grid.around(high).0,
+    tolerance,
+    evaluations,
+    grid,
+    prefer,
   }
-
-  Goal { target, start: first, low: lowest, high: highest, tolerance, evaluations, grid, prefer }
 }
 
 pub spec fn Goal.allows(self, input: F64) -> Bool { @low <= input <= @high and is_on(@grid, input) }

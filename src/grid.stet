@@ -69,9 +69,24 @@ pub fn Grid.around(self, x: F64) -> (F64, F64) {
   (@at(low), if @at(low) == x { @at(low) } else { @at(low + @units) })
 }
 
+// Returns the multiple within the limits that's nearest x.
+pub fn Grid.nearest(self, x: F64, low: F64, high: F64) -> F64 {
+  proved require are_covered(self, low, high), low <= x <= high
+  proved require any other: F64 { low <= other <= high and @has(other) }
+  claim low <= result <= high and @has(result)
+  claim if @has(x) { result == x }
+  claim every other: F64 {
+    if low <= other <= high and @has(other) { (result - x).abs() <= (other - x).abs() }
+  }
+
+  (below, above) = @around(x)
+  proof distances_grow(x, below, above)
+  if below < low { above } else if above > high { below } else { nearer(x, below, above) }
+}
+
 // Returns the nearer of two numbers to x, or the lower in a tie.
 pub fn nearer(x: F64, below: F64, above: F64) -> F64 {
-  if x - below <= above - x { below } else { above }
+  if (below - x).abs() <= (above - x).abs() { below } else { above }
 }
 
 // Returns the highest count that's at or below x.
@@ -110,6 +125,17 @@ proof fn are_next(grid: Grid, low: Int) {
 proof fn keeps_order(grid: Grid, low: Int, high: Int) {
   require -4 * max_units <= low <= high <= 4 * max_units
   claim grid.at(low) <= grid.at(high)
+}
+
+proof fn distances_grow(x: F64, below: F64, above: F64) {
+  require x.abs() <= 1e15, below <= x <= above
+  claim every other: F64 {
+    if other <= below { (other - x).abs() >= (below - x).abs() }
+  }
+
+  claim every other: F64 {
+    if other >= above { (other - x).abs() >= (above - x).abs() }
+  }
 }
 
 proof fn within_a_unit(x: F64, scale: F64, count: Int) {

@@ -45,8 +45,9 @@ pub fn find_nearest(goal: Goal, candidates: [Sample]) -> Int? {
   best
 }
 
+// Whether they're all within the limits, and multiples of the step if there is one.
 pub spec fn are_within(samples: [Sample], goal: Goal) -> Bool {
-  every sample in samples { goal.low <= sample.input <= goal.high }
+  every sample in samples { goal.allows(sample.input) }
 }
 
 pub spec fn are_in_order(samples: [Sample]) -> Bool {
@@ -116,6 +117,7 @@ pub fn Gap.middle(self, goal: Goal) -> F64? {
 
 pub fn Gap.is_empty(self, goal: Goal) -> Bool {
   proved require @is_within(goal)
+  claim result == between.are_neighbors(goal.grid, @low, @high)
 
   @middle(goal) is none
 }

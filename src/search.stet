@@ -13,7 +13,6 @@ pub type Search {
 }
   // The caller is only asked for an allowed input, and never once too often.
   claim @goal.allows(@input)
-  claim every sample in @samples { @goal.allows(sample.input) }
   claim @samples.size + 1 <= @goal.evaluations
   claim are_within(@samples, @goal)
 

@@ -3,11 +3,18 @@ import ./between
 import ./closing
 import ./goal { Goal, Preference }
 import ./samples { Sample, are_in_order, are_within, gap_after, is_available }
-import ./truth { is_settled }
+import ./truth { is_preferred, is_settled, meets }
 import ./widening
 
 // Returns the position of the lowest or the highest answer, if there is one.
 pub fn find_answer(goal: Goal, samples: [Sample], prefer: Preference) -> Int? {
+  proved require are_in_order(samples)
+  claim if result is some(at) {
+    0 <= at < samples.size and is_preferred(goal, samples, prefer, samples[at])
+  } else {
+    every sample in samples { not meets(goal, sample) }
+  }
+
   match prefer {
     :lowest => samples.find_where(sample => sample.is_answer(goal))
     :highest => samples.find_last_where(sample => sample.is_answer(goal))
