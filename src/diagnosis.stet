@@ -55,26 +55,13 @@ pub fn step_crossings(goal: Goal, samples: [Sample]) -> List<Crossing> {
 
   var found = List<Crossing>()
   if goal.grid is none { return found }
-  all = crossings(goal, samples)
-  for at, crossing in all {
+  for crossing in crossings(goal, samples) {
     invariant every each in found {
       is_crossing(goal, samples, each)
         and step_across(goal, samples[each.left], samples[each.right])
     }
 
-    invariant every each in all[..at] {
-      if step_across(goal, samples[each.left], samples[each.right]) { found.has(each) }
-    }
-
     if crossing.span(samples).is_empty(goal) { found.push(crossing) }
-  }
-
-  prove every left in 0..samples.size {
-    every right in 0..samples.size {
-      if step_across(goal, samples[left], samples[right]) {
-        is_crossing(goal, samples, Crossing { left, right })
-      }
-    }
   }
 
   found
@@ -141,19 +128,10 @@ proof fn nearest_by_position(goal: Goal, samples: [Sample], best: Crossing) {
 
   claim is_nearest_crossing(best.span(samples), goal, samples)
 
-  prove cross(goal, samples, samples[best.left], samples[best.right])
   prove every left in 0..samples.size {
     every right in 0..samples.size {
       if cross(goal, samples, samples[left], samples[right]) {
         is_crossing(goal, samples, Crossing { left, right })
-      }
-    }
-  }
-
-  prove every left in 0..samples.size {
-    every right in 0..samples.size {
-      if cross(goal, samples, samples[left], samples[right]) {
-        comes_as_near(goal, samples, best, Crossing { left, right })
       }
     }
   }

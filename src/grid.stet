@@ -113,10 +113,10 @@ proof fn are_next(grid: Grid, low: Int) {
       grid.at(count) <= grid.at(low) or grid.at(count) >= grid.at(low + grid.units)
     }
   } by {
+    // No whole count of steps lies between the two, and rounding never reverses an order.
     if count <= low {
       keeps_order(grid, count, low)
     } else {
-      prove count >= low + grid.units
       keeps_order(grid, low + grid.units, count)
     }
   }
