@@ -59,6 +59,33 @@ def longest_searches_fill_a_connection():
     assert all(reply[2] == "no_crossing" and reply[-1] == "evaluations=1000" for reply in replies)
 
 
+def longest_searches_in_cents_fill_a_connection():
+    """Errors hide many crossings, so that none is between steps, and each is looked at every time."""
+    def result(x):
+        assert abs(float(x)) <= 1e13 and len(x.partition(".")[2]) <= 2, x
+        return [1, "nan", -1, "nan"][round(float(x) * 100) % 4]
+
+    caller = Caller()
+    terms = "target=0 start=1 low=-1e13 high=1e13 step=0.01 prefer=lowest evaluations=1000"
+    replies = caller.ask_all([f"seek s{i} {terms}" for i in range(1000)])
+    for _ in range(1000):
+        assert all(reply[0] == "try" for reply in replies)
+        replies = caller.ask_all([f"value {name} {ticket} {result(x)}" for _, name, ticket, x in replies])
+    assert all(reply[0] == "failed" and reply[-1] == "evaluations=1000" for reply in replies)
+
+
+def answers_are_settled_among_the_most_steps():
+    caller = Caller()
+    terms = "target=0 start=1e15 low=-1e15 high=1e15 step=1 prefer=lowest"
+    firsts = {f"s{i}": (i - 500) * 1_999_999_999_999 for i in range(1000)}
+    replies = caller.ask_all([f"seek {name} {terms}" for name in firsts])
+    while replies:
+        for _, name, *rest in (reply for reply in replies if reply[0] != "try"):
+            assert rest[:2] == [f"input={firsts[name]}", "value=0"] and rest[3] == "settled=yes", rest
+        tries = [reply for reply in replies if reply[0] == "try"]
+        replies = caller.ask_all([f"value {name} {ticket} {max(0, firsts[name] - int(x))}" for _, name, ticket, x in tries])
+
+
 def deepest_stacks_end_with_diagnoses():
     caller = Caller()
     terms = "target=0 start=1 low=0 high=2"
@@ -86,6 +113,8 @@ try:
     assert server.stdout.readline().startswith(b"listening on")
     many_callers_nest_at_once()
     longest_searches_fill_a_connection()
+    longest_searches_in_cents_fill_a_connection()
+    answers_are_settled_among_the_most_steps()
     deepest_stacks_end_with_diagnoses()
     shutdown_gives_a_diagnosis(server)
 finally:
