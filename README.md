@@ -58,7 +58,7 @@ Each message is a line of words, of at most 2,048 bytes. Numbers are 64-bit floa
 
 | The caller sends | To |
 |-|-|
-| `seek NAME target=T start=S low=L high=H` | Start a search from S, among the inputs from L to H inclusive. It may add `tolerance=E`, how far a result may be from T (1e-6 by default), and `evaluations=N`, from 1 to 1,000 (200 by default). The terms come in any order. |
+| `seek NAME target=T start=S low=L high=H` | Start a search from S, among the inputs from L to H inclusive. It may add `tolerance=E`, how far a result may be from T (1e-6 by default), `evaluations=N`, from 1 to 1,000 (200 by default), and `step=D` and `prefer=lowest` or `prefer=highest`, which are described below. The terms come in any order. |
 | `value NAME TICKET Y` | Give the result of a `try`. `nan` and `inf` count as errors, and so does a number that's too large for a float. |
 | `error NAME TICKET` | Say that the formula failed at that input. This uses up an evaluation too. |
 | `cancel NAME` | End a search. |
@@ -69,21 +69,49 @@ Each request gets one reply, at once and in order. A connection may have 1,000 s
 | The server sends | Meaning |
 |-|-|
 | `try NAME TICKET X` | Evaluate X, and reply with this ticket. |
-| `found NAME input=X value=Y evaluations=N` | The answer. The search is over. |
+| `found NAME input=X value=Y evaluations=N` | The answer. The search is over. With `prefer`, the line goes on with `settled=yes` or `settled=no`. |
 | `failed NAME DIAGNOSIS … evaluations=N` | There's no answer. The search is over. |
-| `refused NAME WHY` | That `seek` started nothing. WHY is `not_finite`, `limits_reversed`, `start_outside_limits`, `negative_tolerance`, `bad_evaluation_count`, `name_in_use`, `busy` (1,000 are open), `no_parent`, `parent_busy` or `too_deep`. |
+| `refused NAME WHY` | That `seek` started nothing. WHY is `not_finite`, `limits_reversed`, `start_outside_limits`, `negative_tolerance`, `bad_evaluation_count`, `bad_step`, `step_too_fine`, `no_steps`, `step_needed`, `name_in_use`, `busy` (1,000 are open), `no_parent`, `parent_busy` or `too_deep`. |
 | `ignored NAME` | No such search is open, or it isn't waiting for that ticket. |
 | `bye CAUSE` | The connection is closing. Each open search gets a `failed` line first. |
 
+### Steps
+With `step=D`, the allowed inputs are the whole multiples of D, counted from zero, that lie within the limits. With no step, they're all the floats within the limits. D stands for its shortest decimal, and each multiple is the float nearest the exact product, so with `step=0.01` it's `11.79`, and never `11.790000000000001`.
+
+The start and the limits needn't be multiples. The first try is the allowed input nearest the start, or the lower of two that are as near in floats. A search ends once every allowed input has been tried.
+
+If a formula never fails, and either never falls or never rises, the default 200 evaluations are enough for a search with a step, whatever its limits. It finds an answer if any allowed input is one, and settles it if asked.
+
+An infinite or `nan` step is refused as `not_finite`. After the checks of the other terms come these, in order:
+
+| Refusal | Meaning |
+|-|-|
+| `bad_step` | The step is zero or negative. |
+| `step_too_fine` | It has more than nine decimal places, or a limit's size is over 10 to the power of (15 minus its decimal places), which is 1e13 for cents. |
+| `no_steps` | No input is allowed. |
+| `step_needed` | There's `prefer` with no step. |
+
+### The lowest or highest answer
+A search with a step may add `prefer=lowest`, or `prefer=highest`, which mirrors it. A result within the tolerance then needn't end the search. The answer is the lowest input so far whose result was within the tolerance, and is given with that result.
+
+The answer is *settled* once it's the lowest allowed input, or the allowed input just below it has been tried, even with an error. The search then ends at once, with `settled=yes`. **A separate run of answers farther down may be missed.** If the evaluations run out first, the line ends in `settled=no`. A search that's canceled or abandoned, or whose connection closes, gives no answer even if it holds one.
+
+This finds the first month in which a loan is paid off, where the formula is `max(0, 10000 - 240 * month)`.
+
+    > seek months target=0 start=120 low=1 high=480 step=1 prefer=lowest
+    …
+    < found months input=42 value=0 evaluations=8 settled=yes
+
 ### Nested searches
-A name is up to 1,024 printable ASCII characters, with no spaces. `a/b` names a search that's nested in the evaluation that `a` is waiting for. It doesn't count toward the 1,000, so there's room for it even on a full connection. A search has one nested search at a time, and they go 16 deep, counting the outermost. If you answer or cancel `a` while `a/b` is open, `failed a/b abandoned` comes before the reply.
+A name is up to 1,024 printable ASCII characters, with no spaces. `a/b` names a search that's nested in the evaluation that `a` is waiting for. It doesn't count toward the 1,000, so there's room for it even on a full connection. A search has one nested search at a time, and they go 16 deep, counting the outermost. Each has its own terms, and inherits none. If you answer or cancel `a` while `a/b` is open, `failed a/b abandoned` comes before the reply.
 
 An evaluation may also start ordinary searches, on any connection. Those may be refused, but never wait for room.
 
 ### Diagnoses
 | Diagnosis | Meaning |
 |-|-|
-| `jump from=A to=B` | The results at A and B are on opposite sides of the target, and no float lies between A and B. It's a step or a pole, or the tolerance is finer than the formula's rounding. |
+| `between_steps from=A from_value=YA to=B to_value=YB` | A and B are neighboring allowed inputs of a search with a step, with A below B. Their results are on opposite sides of the target, and no result has been within the tolerance. The search ends as soon as that's so, and describes this pair even if another crossing came nearer. |
+| `jump from=A to=B` | The results at A and B are on opposite sides of the target, and no float lies between A and B. It's a step or a pole, or the tolerance is finer than the formula's rounding. A search with a step never ends this way. |
 | `errors_at_crossing from=A to=B` | They're on opposite sides, and every input that was tried between them gave an error. |
 | `still_closing from=A to=B` | They're on opposite sides, and the evaluations ran out. Seek again with A and B as the limits. |
 | `still_widening` | The evaluations ran out with no crossing, before both limits were tried. |
@@ -92,14 +120,15 @@ An evaluation may also start ordinary searches, on any connection. Those may be 
 | `canceled`, `abandoned` | The caller ended this search, or the evaluation that it was nested in. |
 | `timed_out`, `shutdown`, `bad_line`, `disconnected`, `server_full` | The connection is closing. These are also the causes in `bye`. |
 
-The first five go on with `closest=X value=Y`, the evaluation that came nearest the target, as in `failed fee jump from=99.99999999999999 to=100 closest=0 value=40 evaluations=200`.
+"Both limits" means the lowest and the highest allowed inputs. The first six go on with `closest=X value=Y`, the evaluation that came nearest the target, as in `failed fee jump from=99.99999999999999 to=100 closest=0 value=40 evaluations=200`.
 
 ## What's proved
 These hold for every request, from the moment that it has been parsed until its replies are turned into text.
-- **Answers.** `found` only names the input that was asked for under the request's ticket, with the result that the caller gave, and that result is within the tolerance. So a jump never counts. A search that's given a finite result within the tolerance always succeeds.
-- **Limits.** Every `try` is within its search's limits. No search asks for more evaluations than it was allowed, or for the same input twice.
-- **Diagnoses.** A search records each input that it asked for with the result that the caller gave. The first six diagnoses mean what the table above says, of exactly those results. `closest` is the closest, and of several crossings, the one that came nearest the target is described. Results on opposite sides of the target can tie by rounding, but no result lies between `closest`'s and the target.
-- **No giving up.** A search gets one of those six only when its evaluations have run out, or every float within its limits has been tried.
+- **Answers.** `found` only names an input that its search asked for, with the result that the caller gave, and that result is within the tolerance. So a jump never counts. With no `prefer`, it's the input that was asked for under the request's ticket, and a finite result within the tolerance always ends the search that way.
+- **Preferences.** With `prefer`, the answer is the lowest or highest input whose result was within the tolerance, and `settled` is true to the results that were given. The search ends as soon as its answer is settled, and gives an unsettled one only when its evaluations have run out. Once it holds an answer, it can't end in any of the first seven diagnoses.
+- **Limits.** Every `try` is within its search's limits, and is a multiple of its step if it has one. No allowed input is nearer the start than the first try. No search asks for more evaluations than it was allowed, or for the same input twice. Here and below, a step is a whole number over a power of ten. Getting those two from `step=D` is only tested.
+- **Diagnoses.** A search records each input that it asked for with the result that the caller gave. The first seven diagnoses mean what the table above says, of exactly those results. `closest` is the closest, and of several crossings, the one that came nearest the target is described, except that those between steps come first. A search with no answer ends as soon as it has one of those. Results on opposite sides of the target can tie by rounding, but no result lies between `closest`'s and the target.
+- **No giving up.** A search gets one of those seven only when its evaluations have run out, every allowed input has been tried, or it's `between_steps`.
 - **One ending.** A search opens only by its own `seek`, and closes only with an ending, which it gets once. It's `canceled` only by its own `cancel`, and `abandoned` exactly when a search that it's nested in is answered or canceled. The endings for a closing connection have one for each open search, and no request is handled after them. Every ending's `evaluations` is the number of results that its search was given.
 - **Tickets.** They're never reused on a connection. A result is acted on if its search is waiting for that ticket. Any other is `ignored`, and changes nothing.
 - **Refusals.** A `seek` starts its search unless its terms are impossible, or the grounds that `refused` gives are true. A refusal changes nothing. A nested search with valid terms and a free name starts at once, however many others are open, if its parent has no other and is less than 16 deep.
@@ -108,7 +137,9 @@ These hold for every request, from the moment that it has been parsed until its 
 Parsing a line can't panic either.
 
 ## What's only tested
-- That a search finds an answer, and how soon. No method can promise that for every formula, and a narrow peak with no slope leading to it may be missed, and so may a small island of values among errors. Smooth formulas usually take 5 to 20 evaluations.
+- That a search finds an answer, and how soon. No method can promise that for every formula, and a narrow peak with no slope leading to it may be missed, and so may a small island of values among errors. Smooth formulas usually take 5 to 20 evaluations. That 200 are enough with a step is tested on random formulas, and on one that's made to stall the search.
+- That a step's multiples are the floats nearest the exact decimal products, and which steps are too fine.
+- That a tie goes to the lower input, for the first try and in a diagnosis.
 - What a line is parsed as, the words and numbers of each reply, and which flaw is named when terms are impossible.
 - Sending, and all that closes a connection: a bad line, a timeout, a disconnect, a shutdown, and a caller that stops reading. That includes whether the closing endings are sent, and the cause that they give.
 - That a full server says `bye server_full` at once, and goes on serving those who are connected. test/full.py fills the built server.
@@ -123,6 +154,8 @@ Running out of memory is neither proved against nor tested. Each connection's li
 | protocol | Requests and replies, and their lines |
 | session | A connection's searches: tickets, nesting and quotas |
 | goal, search, diagnosis | One search, and how it ends |
-| session_rules, truth | The terms of the claims about a session, and what makes a diagnosis true. Neither runs. |
+| grid | A step's multiples |
+| session_rules, truth | The terms of the claims about a session, and what makes a diagnosis or a preferred answer true. Neither runs. |
 | strategy | Which input to try next, by widening, closing or exploring |
-| samples, between | What those three share: gaps, crossings and splitting a range of floats |
+| settling | Which to try next, once there's an answer and the caller prefers the lowest or highest |
+| samples, between | What those share: gaps, crossings and splitting a range of floats |

@@ -1,4 +1,5 @@
-// Chooses the input to try next. It only proposes: src/search.stet decides when a search ends.
+// Chooses the input to try next, while a search has no answer. It only proposes: src/search.stet
+// decides when a search ends.
 import ./closing
 import ./exploring
 import ./goal { Goal }
