@@ -1,7 +1,7 @@
 # Notes
 
 ## Open questions about the spec
-None.
+- Should a search with `decimals` give its unrounded answer if it's stopped while I evaluate the rounded input? For now it ends in `canceled`, `abandoned` or the connection's cause, as a search with `prefer` does when it holds an answer. So rule 8 is taken to be about the diagnoses that a search reaches from my results.
 
 ## Rules that must always hold
 1. An answer is an input that I evaluated for that search, and the result that I gave was within my tolerance. A jump across the target is never an answer.
@@ -10,10 +10,13 @@ None.
 4. A search that I start during an evaluation never waits for another search to end.
 5. Every search ends once, with an answer or a true diagnosis. `between_steps` and `settled=yes` are true of the results that I gave.
 6. A late or repeated result is never taken for the result of another evaluation.
+7. With `rounded=yes`, the input has at most the decimal places that I asked for.
+8. Asking for `decimals` never turns an answer into a diagnosis, or changes a diagnosis.
 
 ## Other rules
 - A search with no answer uses all its evaluations, unless it has tried every allowed input or ends in `between_steps`. A caller that wants a quicker no asks for fewer.
 - If several inputs meet the target, the answer is the first that's found, which may not be the nearest to the start. With `prefer`, it's the lowest or highest that's found.
+- Rules 1 to 3 hold for a rounded answer too. So if rounding changes the input, I'm asked to evaluate the rounded one, and that counts as an evaluation. The answer is given in full if that result is an error or outside my tolerance, or if the rounded input is outside my limits, has already been tried, or has no evaluation left for it. No evaluation is held back for it, and no other rounded input is tried.
 - If there are several crossings, a diagnosis describes the one whose result came nearest the target. But a crossing between neighboring allowed inputs comes before any other, and if one result completes two of those, the same rule chooses between them.
 - With a step, the default 200 evaluations are enough for a formula that never fails, and either never falls or never rises, whatever the limits. The search finds an answer if any allowed input is one, and settles it if asked.
 - A multiple of the step is rounded to a float before it's compared with the limits, so `high=0.3 step=0.1` allows 0.3. A step that's larger than both limits' sizes is fine, and allows at most zero.
