@@ -1,4 +1,5 @@
 // What a caller asks of one search.
+import ./decimals { max_places }
 import ./grid { Grid, are_covered, is_on }
 
 pub const max_evaluations = 1000
@@ -16,6 +17,7 @@ pub data Terms {
   evaluations: Int,
   step: F64? = none,  // Only its whole multiples may be tried.
   prefer: Preference? = none,
+  decimals: Int? = none,  // how many places to round the answer's input to
 }
 
 pub type Flaw =
@@ -28,6 +30,7 @@ pub type Flaw =
   | step_too_fine
   | no_steps
   | step_needed
+  | bad_decimals
 
 pub fn Terms.flaw(self) -> Flaw? {
   claim (result is none)
@@ -35,7 +38,8 @@ pub fn Terms.flaw(self) -> Flaw? {
       and @low <= @start <= @high
       and @tolerance >= 0.0
       and 1 <= @evaluations <= 1000
-      and ((@step is none and @prefer is none) or @has_steps()))
+      and ((@step is none and @prefer is none) or @has_steps())
+      and if @decimals is some(places) { 0 <= places <= 9 and @step is none } else { true })
 
   if not (@target.is_finite() and @start.is_finite() and @tolerance.is_finite()) {
     return :not_finite
@@ -47,7 +51,13 @@ pub fn Terms.flaw(self) -> Flaw? {
   if not (@low <= @start <= @high) { return :start_outside_limits }
   if @tolerance < 0.0 { return :negative_tolerance }
   if not (1 <= @evaluations <= max_evaluations) { return :bad_evaluation_count }
+  if @step_flaw() is some(flaw) { return flaw }
 
+  places = @decimals else return none
+  if 0 <= places <= max_places and @step is none { none } else { :bad_decimals }
+}
+
+fn Terms.step_flaw(self) -> Flaw? {
   step = @step else return if @prefer is none { none } else { :step_needed }
   if step <= 0.0 { return :bad_step }
   grid = Grid.of(step) else return :step_too_fine
@@ -82,20 +92,32 @@ pub type Goal {
   pub readonly evaluations: Int,
   pub readonly grid: Grid?,
   pub readonly prefer: Preference?,
+  pub readonly decimals: Int?,
 }
   claim @target.is_finite() and @low.is_finite() and @high.is_finite()
   claim @tolerance.is_finite() and @tolerance >= 0.0
   claim 1 <= @evaluations <= 1000
   claim @low <= @start <= @high and are_covered(@grid, @low, @high)
   claim is_on(@grid, @start) and is_on(@grid, @low) and is_on(@grid, @high)
+  claim if @decimals is some(places) { 0 <= places <= 9 and @grid is none and @prefer is none }
 
 pub fn Goal.new(terms: Terms) -> Goal {
   proved require terms.flaw() is none
   claim result.is_for(terms)
 
-  Terms { target, start, low, high, tolerance, evaluations, prefer, .. } = terms
-  grid = terms.grid()
-    else return Goal { target, start, low, high, tolerance, evaluations, grid: none, prefer }
+  Terms { target, start, low, high, tolerance, evaluations, prefer, decimals, .. } = terms
+  grid = terms.grid() else return Goal {
+    target,
+    start,
+    low,
+    high,
+    tolerance,
+    evaluations,
+    grid: none,
+    prefer,
+    decimals,
+  }
+
   Goal {
     target,
     start: grid.nearest(start, low, high),
@@ -105,6 +127,7 @@ pub fn Goal.new(terms: Terms) -> Goal {
     evaluations,
     grid,
     prefer,
+    decimals,
   }
 }
 
@@ -118,6 +141,7 @@ pub spec fn Goal.is_for(self, terms: Terms) -> Bool {
     and identical(@tolerance, terms.tolerance)
     and @evaluations == terms.evaluations
     and @prefer == terms.prefer
+    and @decimals == terms.decimals
     and identical(@grid, terms.grid())
     and (@grid is none) == (terms.step is none)
     and (every input: F64 { @allows(input) == terms.allows(input) })

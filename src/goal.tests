@@ -44,6 +44,19 @@ test "each flaw of a step is named, after the other terms' flaws" {
   expect Terms { ..terms, prefer: each(Preference.all) }.flaw() == :step_needed
 }
 
+test "decimals are from 0 to 9, with no step, and are checked last" {
+  expect Terms { ..terms, decimals: each(0, 9) }.flaw() is none
+  expect Terms { ..terms, decimals: each(-1, 10) }.flaw() == :bad_decimals
+  expect Terms { ..terms, decimals: 2, step: 0.01 }.flaw() == :bad_decimals
+
+  bad = Terms { ..terms, decimals: 10 }
+  expect Terms { ..bad, evaluations: 0 }.flaw() == :bad_evaluation_count
+  expect Terms { ..bad, step: 0.0 }.flaw() == :bad_step
+  expect Terms { ..bad, step: 1e-10 }.flaw() == :step_too_fine
+  expect Terms { ..bad, step: 3.0, low: 0.5 }.flaw() == :no_steps
+  expect Terms { ..bad, prefer: :lowest }.flaw() == :step_needed
+}
+
 // Returns the lowest allowed input, the first to be tried, and the highest.
 fn snapped(step: F64, low: F64, start: F64, high: F64) -> (F64, F64, F64) {
   call = Terms { ..terms, step, low, start, high }

@@ -91,7 +91,7 @@ test "each cause and refusal is written as README.md says" {
   expect Flaw.all.map(flaw => Reply.invalid("a", flaw).line())
     == (
       "not_finite limits_reversed start_outside_limits negative_tolerance bad_evaluation_count"
-        + " bad_step step_too_fine no_steps step_needed"
+        + " bad_step step_too_fine no_steps step_needed bad_decimals"
     ).words().map(word => "refused a {word}\n")
   expect Refusal.all.map(refusal => Reply.refused("a", refusal).line())
     == "name_in_use busy no_parent parent_busy too_deep".words().map(word => "refused a {word}\n")
