@@ -116,8 +116,9 @@ pub fn lines(replies: [Reply]) -> Text { replies.map(reply => reply.line()).join
 fn Reply.line(self) -> Text {
   match self {
     :evaluate(name, ticket, input) => "try {name} {ticket} {input}\n"
-    :found(name, Answer { input, value, evaluations, settled }) =>
-      "found {name} input={input} value={value} evaluations={evaluations}{settled_words(settled)}\n"
+    :found(name, Answer { input, value, evaluations, settled, rounded }) =>
+      "found {name} input={input} value={value} evaluations={evaluations}"
+        + "{flag_word("settled", settled)}{flag_word("rounded", rounded)}\n"
     :failed(name, Diagnosis { reason, closest, evaluations }) =>
       "failed {name} {reason_words(reason)}{closest_words(closest)} evaluations={evaluations}\n"
     :stopped(name, cause, evaluations) => "failed {name} {cause.name} evaluations={evaluations}\n"
@@ -128,10 +129,12 @@ fn Reply.line(self) -> Text {
   }
 }
 
-table settled_words(settled: Bool?) -> Str {
-  none        => ""
-  some(true)  => " settled=yes"
-  some(false) => " settled=no"
+fn flag_word(key: Str, flag: Bool?) -> Text {
+  match flag {
+    none => ""
+    some(true) => " {key}=yes"
+    some(false) => " {key}=no"
+  }
 }
 
 fn reason_words(reason: Reason) -> Text {

@@ -1,10 +1,14 @@
 // One search. Between evaluations it's only data, so it holds no worker while its caller computes.
+import ./decimals { round }
 import ./diagnosis { Diagnosis, diagnose, step_crossings }
 import ./goal { Goal }
 import ./samples { Sample, all_miss, are_in_order, are_within, is_untried }
 import ./settling
 import ./strategy
-import ./truth { falls_between_steps, has_settled_answer, is_final, is_true, is_true_answer }
+import ./truth {
+  all_round_to, falls_between_steps, has_settled_answer, is_final, is_true, is_true_answer,
+  is_true_rounding,
+}
 
 pub type Search {
   pub readonly goal: Goal,
@@ -25,9 +29,12 @@ pub type Search {
   }
 
   // It's still open only because it has no answer and the target isn't between steps, or because it
-  // has yet to settle the answer that the caller prefers.
+  // has yet to settle the answer that the caller prefers, or to learn the result of the rounded
+  // one.
   claim if all_miss(@samples, @goal) {
     not falls_between_steps(@goal, @samples)
+  } else if @goal.decimals is some(places) {
+    all_round_to(@goal, @samples, places, @input)
   } else {
     @goal.prefer is not none and not has_settled_answer(@goal, @samples)
   }
@@ -37,6 +44,7 @@ pub data Answer {
   value: F64,
   evaluations: Int,
   settled: Bool? = none,  // only for a search with a preference
+  rounded: Bool? = none,  // only for a search with decimals
 }
 
 pub type Step = continues(Search) | found(Answer) | failed(Diagnosis)
@@ -52,23 +60,30 @@ pub spec fn Search.samples_after(self, reported: F64?) -> [Sample] {
 
 // Takes the result for `input`. None, an infinity and a NaN all mean that the formula failed there.
 pub fn Search.advance(take self, reported: F64?) -> Step {
-  // With no preference, it succeeds exactly when the caller's own result is within the tolerance.
-  claim if @goal.prefer is none {
+  // With no preference or decimals, it succeeds exactly when the caller's own result is within the
+  // tolerance.
+  claim if @goal.prefer is none and @goal.decimals is none {
     (result is :found(_))
       == (reported is some(number)
         and number.is_finite()
         and (number - @goal.target).abs() <= @goal.tolerance)
   }
 
+  // Rounding an answer takes at most one more evaluation, and never loses it.
+  claim if @goal.decimals is not none and not all_miss(@samples, @goal) { result is :found(_) }
+
   claim if result is :found(answer) {
-    if @goal.prefer is none {
-      answer.input == @input
-        and answer.value == reported
-        and answer.evaluations == @samples.size + 1
-        and answer.settled is none
-    } else {
-      is_true_answer(answer, @goal, @samples_after(reported))
-    }
+    (answer.rounded is none) == (@goal.decimals is none)
+      and if @goal.decimals is not none {
+        is_true_rounding(answer, @goal, @samples_after(reported))
+      } else if @goal.prefer is none {
+        answer.input == @input
+          and answer.value == reported
+          and answer.evaluations == @samples.size + 1
+          and answer.settled is none
+      } else {
+        is_true_answer(answer, @goal, @samples_after(reported))
+      }
   }
 
   // Every result uses up one evaluation, even an error, and the goal never changes.
@@ -89,7 +104,10 @@ pub fn Search.advance(take self, reported: F64?) -> Step {
 
   evaluations = @samples.size + 1
   value: F64? = if reported is some(number) and number.is_finite() { number } else { none }
-  if @goal.prefer is none and value is some(number) and @goal.is_met_by(number) {
+  if @goal.prefer is none
+      and @goal.decimals is none
+      and value is some(number)
+      and @goal.is_met_by(number) {
     return :found(Answer { input: @input, value: number, evaluations })
   }
 
@@ -97,18 +115,34 @@ pub fn Search.advance(take self, reported: F64?) -> Step {
   var samples = earlier
   at = samples.partition_point(sample => sample.input < input)
   samples.insert(at, Sample { number: evaluations, input, value })
+  if goal.decimals is some(places) {
+    // If there was an answer already, this result is for its rounded input.
+    if samples.find_where(sample => sample.input != input and sample.is_answer(goal))
+        is some(full) {
+      rounded = samples[at].is_answer(goal)
+      return :found(Answer { ..answer_at(samples, if rounded { at } else { full }), rounded })
+    }
+
+    // A rounded input is a new one, so it's no answer until the caller has evaluated it.
+    if samples[at].is_answer(goal) {
+      next = round(input, places)
+      if evaluations < goal.evaluations
+          and goal.low <= next <= goal.high
+          and samples.all(sample => sample.input != next) {
+        return :continues(Search { goal, input: next, samples })
+      }
+
+      return :found(Answer { ..answer_at(samples, at), rounded: next == input })
+    }
+  }
+
   if goal.prefer is some(prefer) and settling.find_answer(goal, samples, prefer) is some(best) {
     further = settling.next_input(goal, samples, prefer, best)
     if evaluations < goal.evaluations and further is some(next) {
       return :continues(Search { goal, input: next, samples })
     }
 
-    return :found(Answer {
-      input: samples[best].input,
-      value: samples[best].value else panic("an answer has a value"),
-      evaluations,
-      settled: further is none,
-    })
+    return :found(Answer { ..answer_at(samples, best), settled: further is none })
   }
 
   if evaluations < goal.evaluations
@@ -118,4 +152,12 @@ pub fn Search.advance(take self, reported: F64?) -> Step {
   }
 
   :failed(diagnose(goal, samples))
+}
+
+fn answer_at(samples: [Sample], at: Int) -> Answer {
+  Answer {
+    input: samples[at].input,
+    value: samples[at].value else panic("an answer has a value"),
+    evaluations: samples.size,
+  }
 }

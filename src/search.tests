@@ -34,7 +34,9 @@ fn run(terms: Terms, formula: fn(F64) -> F64) -> Run {
     if value.is_finite() { values.push((input, value)) }
     step = search.advance(value)
     best = best_answer(terms, tried, values)
-    is_over = best is some(answer) and (answer.settled != false or tried.size == terms.evaluations)
+    is_over = best is some(answer)
+      and ((answer.settled != false and not awaits_rounding(terms, tried, answer))
+        or tried.size == terms.evaluations)
     expect (step is :found(_)) == is_over
     if step is :found(answer) { expect answer == best }
     expect (step is :failed(Diagnosis { reason: :between_steps(_, _), .. }))
@@ -47,14 +49,25 @@ fn run(terms: Terms, formula: fn(F64) -> F64) -> Run {
 
 // Returns the answer so far, from the caller's own record.
 fn best_answer(terms: Terms, tried: [F64], values: [(F64, F64)]) -> Answer? {
+  answers = values.filter(((_, value)) => (value - terms.target).abs() <= terms.tolerance)
+  if terms.decimals is some(places) {
+    first = try answers.first()
+    short = answers.first_where(((input, _)) => input == round(first.0, places))
+    (input, value) = short else first
+    return Answer { input, value, evaluations: tried.size, rounded: short is not none }
+  }
+
   direction = if terms.prefer == :highest { 1 } else { -1 }
-  (input, value) = try values
-    .filter(((_, value)) => (value - terms.target).abs() <= terms.tolerance)
-    .max_by(((input, _)) => input * F64(direction))
+  (input, value) = try answers.max_by(((input, _)) => input * F64(direction))
   settled = terms.prefer.map(
     _ => is_at_limit(terms, input, direction) or tried.has(beside(terms, input, direction))
   )
   Answer { input, value, evaluations: tried.size, settled }
+}
+
+fn awaits_rounding(terms: Terms, tried: [F64], answer: Answer) -> Bool {
+  short = round(answer.input, terms.decimals else return false)
+  answer.rounded == false and terms.low <= short <= terms.high and not tried.has(short)
 }
 
 // The caller's own idea of a step's multiples, which it works out in decimal.
@@ -553,4 +566,77 @@ test "with a step, the default evaluations are enough for a formula that's made 
   })
 
   expect_conclusive(end)
+}
+
+const to_cents = Terms { ..usual, start: 1.004, tolerance: 0.5, decimals: 2 }
+
+fn in_full(evaluations: Int) -> Step {
+  :found(Answer { input: 1.004, value: 0.25, evaluations, rounded: false })
+}
+
+test "a rounded input is evaluated, and given with its own result" {
+  Run { tried, end } = run(to_cents, x => if x == 1.0 { -0.5 } else { 0.25 })
+  expect tried == [1.004, 1.0]
+  expect end == :found(Answer { input: 1.0, value: -0.5, evaluations: 2, rounded: true })
+}
+
+test "an input with few enough places needs no more evaluations" {
+  expect run(Terms { ..to_cents, decimals: each(3, 9), evaluations: each(1, 200) }, _ => 0.25).end
+    == :found(Answer { input: 1.004, value: 0.25, evaluations: 1, rounded: true })
+}
+
+test "an answer is given in full if its rounded input misses or fails" {
+  result = each(0.5000000000000001, -9.0, error, F64.infinity())
+  terms = Terms { ..to_cents, evaluations: each(2, 200) }
+  expect run(terms, x => if x == 1.0 { result } else { 0.25 }).end == in_full(2)
+}
+
+test "an answer is given in full if its rounded input can't be asked for" {
+  terms = each(
+    Terms { ..to_cents, low: 1.001 },
+    Terms { ..to_cents, low: 1.004, high: 1.004 },
+    Terms { ..to_cents, evaluations: 1 },
+  )
+  expect run(terms, _ => 0.25).end == in_full(1)
+}
+
+test "a rounded input that has already missed isn't asked for again" {
+  result = each(9.0, error)
+  expect run(Terms { ..usual, decimals: 0 }, x => if x == 1.0 { result } else { 0.0 }).end
+    == :found(Answer { input: 1.1, value: 0.0, evaluations: 2, rounded: false })
+}
+
+test "decimals change no diagnosis, and add at most one try to an answer" (seed: u64) {
+  var rng = random.new(seed)
+  size = 10.0.powi(rng.below(24) - 11)
+  [low, start, high] =
+    List.filled_by(3, _ => (rng.float() * 2.0 - 1.0) * size).sorted_by(x => x) else panic("three")
+  terms = Terms {
+    ..usual,
+    start,
+    low,
+    high,
+    tolerance: rng.float() / 4.0,
+    evaluations: 1 + rng.below(12),
+  }
+
+  places = rng.below(10)
+  [plain, asked] = [terms, Terms { ..terms, decimals: places }].map(call => {
+    var noise = random.new(seed +% 1)
+    run(call, _ => if noise.below(4) == 0 { error } else { noise.float() - 0.3 })
+  }) else panic("two")
+
+  :found(full) = plain.end else {
+    expect asked == plain
+    return
+  }
+
+  short = round(full.input, places)
+  expect asked.tried == plain.tried or asked.tried == plain.tried + [short]
+  expect asked.end is :found(answer)
+    and if answer.rounded == true {
+      answer.input == short
+    } else {
+      answer == Answer { ..full, evaluations: asked.tried.size, rounded: false }
+    }
 }

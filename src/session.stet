@@ -9,7 +9,7 @@ import ./diagnosis { Diagnosis }
 import ./goal { Goal, Terms }
 import ./protocol { Cause, Refusal, Reply, Request }
 import ./search { Answer, Search }
-import ./truth { is_final, is_true, is_true_answer }
+import ./truth { is_final, is_true, is_true_answer, is_true_rounding }
 
 pub const max_stacks = 1000
 pub const max_depth = 16
@@ -62,14 +62,15 @@ pub fn Session.handle(edit self, request: Request) -> List<Reply> uses nothing {
       == @open_count(name) + ending_count(result, name)
   }
 
-  // An awaited result that's within the tolerance is never passed over. With a preference, it's
-  // recorded, and no diagnosis is true after that.
+  // An awaited result that's within the tolerance is never passed over. With a preference or
+  // decimals, it's recorded, and no diagnosis is true after that.
   claim if request is :result(name, ticket, some(value))
       and value.is_finite()
       and (old self).depth_of(name) is some(depth) {
     waiting = (old self).stack(name)[depth]
     if waiting.ticket == ticket
         and waiting.search.goal.prefer is none
+        and waiting.search.goal.decimals is none
         and (value - waiting.search.goal.target).abs() <= waiting.search.goal.tolerance {
       result[result.size - 1] is :found(_, _)
     }

@@ -3,7 +3,8 @@ part of session
 
 // Whether this reply is an answer that the request earned: the request gives the result for the
 // very input that was asked for under its ticket, and that result is within the tolerance. With a
-// preference, the answer is instead the best among that result and the search's earlier ones.
+// preference or decimals, the answer is instead chosen from that result and the search's earlier
+// ones.
 spec fn Session.has_earned(self, request: Request, name: Str, answer: Answer) -> Bool {
   request is :result(given_name, ticket, reported)
     and given_name == name
@@ -11,7 +12,10 @@ spec fn Session.has_earned(self, request: Request, name: Str, answer: Answer) ->
       goal = waiting.search.goal
       waiting.name == name
         and waiting.ticket == ticket
-        and if goal.prefer is none {
+        and (answer.rounded is none) == (goal.decimals is none)
+        and if goal.decimals is not none {
+          is_true_rounding(answer, goal, waiting.search.samples_after(reported))
+        } else if goal.prefer is none {
           reported is some(value)
             and answer.value == value
             and answer.input == waiting.search.input

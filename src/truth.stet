@@ -1,9 +1,10 @@
-// What makes a diagnosis or a preferred answer true, as README.md puts it. Only claims use this,
-// and it calls none of the code that it judges.
+// What makes a diagnosis, or a preferred or rounded answer, true, as README.md puts it. Only claims
+// use this, and it calls none of the code that it judges. It takes `round` as given.
 import ./between { are_neighbors }
+import ./decimals { has_places, round }
 import ./diagnosis { Diagnosis, Reason }
 import ./goal { Goal, Preference }
-import ./samples { Gap, Sample, all_miss, is_exhausted, is_untried }
+import ./samples { Gap, Sample, all_miss, is_available, is_exhausted, is_untried }
 import ./search { Answer }
 
 pub spec fn is_true(diagnosis: Diagnosis, goal: Goal, samples: [Sample]) -> Bool {
@@ -186,4 +187,41 @@ pub spec fn is_true_answer(answer: Answer, goal: Goal, samples: [Sample]) -> Boo
     and answer.evaluations == samples.size
     and answer.settled == is_settled(goal, samples, prefer, answer.input)
     and (answer.settled == true or samples.size == goal.evaluations)
+}
+
+// Whether each result that was within the tolerance is for this input, or one that rounds to it.
+pub spec fn all_round_to(goal: Goal, samples: [Sample], places: Int, input: F64) -> Bool {
+  0 <= places <= 9 and every sample in samples {
+    if meets(goal, sample) {
+      sample.input == input or round(sample.input, places) == input
+    }
+  }
+}
+
+// Whether the rounded input is another one, which has missed or which the caller can't be asked
+// for.
+spec fn cannot_round(goal: Goal, samples: [Sample], places: Int, input: F64) -> Bool {
+  0 <= places <= 9
+    and round(input, places) != input
+    and (every sample in samples {
+      if meets(goal, sample) { sample.input == input }
+    })
+    and (not is_available(goal, samples, round(input, places)) or samples.size == goal.evaluations)
+}
+
+// Whether a search with decimals may end with this answer.
+pub spec fn is_true_rounding(answer: Answer, goal: Goal, samples: [Sample]) -> Bool {
+  opaque
+
+  goal.decimals is some(places)
+    and (any given in samples {
+      identical(given.input, answer.input) and given.value == answer.value and meets(goal, given)
+    })
+    and answer.evaluations == samples.size
+    and answer.settled is none
+    and if answer.rounded == true {
+      has_places(answer.input, places) and all_round_to(goal, samples, places, answer.input)
+    } else {
+      cannot_round(goal, samples, places, answer.input)
+    }
 }
