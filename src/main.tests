@@ -82,7 +82,7 @@ fn expect_closed_by(cause: Str, last_input: Str) {
 }
 
 test "a bad or overlong line ends each search with a diagnosis" with scenarios {
-  line = each("value p\n", "x".repeat(2049) + "\n")
+  line = each("value p\n", "seek r {terms} decimals=2.5\n", "x".repeat(2049) + "\n")
   with_server(() => {
     open_nested_searches()
     expect_closed_by("bad_line", line)

@@ -78,7 +78,7 @@ fn parse_count(word: Str) -> Int? {
 fn parse_terms(words: [Str]) -> Terms? {
   var target: F64? = none, start: F64? = none, low: F64? = none, high: F64? = none
   var tolerance = default_tolerance, evaluations = default_evaluations, keys = List<Str>()
-  var step: F64? = none, prefer: Preference? = none
+  var step: F64? = none, prefer: Preference? = none, decimals: Int? = none
   for word in words {
     (key, rest) = word.cut('=')
     text = try rest
@@ -93,6 +93,7 @@ fn parse_terms(words: [Str]) -> Terms? {
       "evaluations" => evaluations = try parse_count(text)
       "step" => step = try parse_number(text)
       "prefer" => prefer = try Preference.from_name(text)
+      "decimals" => decimals = try parse_count(text)
       else => return none
     }
   }
@@ -106,6 +107,7 @@ fn parse_terms(words: [Str]) -> Terms? {
     evaluations,
     step,
     prefer,
+    decimals,
   }
 }
 

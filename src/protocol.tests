@@ -32,6 +32,11 @@ test "a term that's missing, unknown, repeated or not a number is an error" {
     "tolerance=",
     "tolerance=1,5",
     "evaluations=1.5",
+    "decimals=",
+    "decimals=2.5",
+    "decimals=2.0",
+    "decimals=1e0",
+    "decimals=2 decimals=2",
   )
   expect parse_request("seek a {required} {extra}") is none
 }
@@ -119,6 +124,8 @@ test "a call with a number that's too large has a flaw" {
     ("step=-1e999", Flaw.not_finite),
     ("evaluations=18446744073709551615", Flaw.bad_evaluation_count),
     ("evaluations=-18446744073709551615", Flaw.bad_evaluation_count),
+    ("decimals=18446744073709551615", Flaw.bad_decimals),
+    ("decimals=-18446744073709551615", Flaw.bad_decimals),
   )
   expect parse_request("seek a {term} {required}") is some(:seek(_, terms)) and terms.flaw() == flaw
 }

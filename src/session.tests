@@ -180,6 +180,96 @@ test "a nested search that holds an answer is abandoned with its evaluation" {
     == "failed a/b abandoned evaluations=1\nfound a input=10 value=5 evaluations=1\n"
 }
 
+fn margin(price: F64) -> F64 { -(price - 12.0) * (price - 48.0) }
+
+test "a price and a rate lose their stray digits" {
+  price = "target=0 start=28 low=0 high=1000"
+  (tries, line) = play(price, margin)
+  expect line
+    == "found a input=12.000000010888881 value={margin(12.000000010888881)} evaluations={tries.size}\n"
+  expect play("{price} decimals=2", margin)
+    == (tries + ["12"], "found a input=12 value=0 evaluations={tries.size + 1} rounded=yes\n")
+
+  rate = ending(
+    "target=11449 start=0.05 low=0 high=1 tolerance=0.005 decimals=4",
+    x => 10_000.0 * (1.0 + x).powi(2),
+  )
+  expect rate.starts_with("found a input=0.07 ") and rate.ends_with(" rounded=yes\n")
+}
+
+test "an answer that has few enough places is given as it is" {
+  expect ending("target=0 start=10 low=0 high=100 decimals=2", x => (x - 4.0) * 800.0 - 6000.0)
+    == "found a input=11.5 value=0 evaluations=4 rounded=yes\n"
+  expect ending("target=0 start=1e21 low=0 high=1e22 decimals=9", _ => 0.0)
+    == "found a input=1e+21 value=0 evaluations=1 rounded=yes\n"
+  expect ending("target=0 start=-0 low=-9 high=9 decimals=0", _ => 0.0)
+    == "found a input=0 value=0 evaluations=1 rounded=yes\n"
+}
+
+test "a half goes away from zero, and zero has no sign" {
+  (more, input) = each(
+    ("start=1.005 decimals=2", "1.01"),
+    ("start=-2.5 decimals=0", "-3"),
+    ("start=-0.004 decimals=2", "0"),
+  )
+  expect ending("target=0 low=-9 high=9 {more}", _ => 0.0)
+    == "found a input={input} value=0 evaluations=2 rounded=yes\n"
+}
+
+test "an answer isn't rounded across a jump, or past a limit" {
+  call = "target=0 start=99.996 low=0 decimals=2"
+  expect ending("{call} high=1000", x => if x < 100.0 { 0.0 } else { 15.0 })
+    == "found a input=99.996 value=0 evaluations=2 rounded=no\n"
+  expect ending("{call} high=99.999", _ => 0.0)
+    == "found a input=99.996 value=0 evaluations=1 rounded=no\n"
+}
+
+test "the numbers in a diagnosis aren't rounded" {
+  expect ending("target=107 start=50 low=0 high=1000 decimals=2", x => if x < 100.0 {
+    x
+  } else {
+    x + 15.0
+  })
+    == "failed a jump from=99.99999999999999 to=100 closest=99.99999999999999"
+      + " value=99.99999999999999 evaluations=200\n"
+}
+
+test "a nested search doesn't inherit decimals" {
+  var session = Session()
+  expect session.say("seek a target=0 start=5 low=0 high=9 decimals=0") == "try a 1 5\n"
+  expect session.say("seek a/b target=0 start=0.25 low=0 high=1") == "try a/b 2 0.25\n"
+  expect session.say("value a/b 2 0") == "found a/b input=0.25 value=0 evaluations=1\n"
+  expect session.say("value a 1 0") == "found a input=5 value=0 evaluations=1 rounded=yes\n"
+}
+
+test "the try of a rounded input is like any other" {
+  var session = Session()
+  _ = session.say("seek a target=0 start=5.25 low=0 high=9 decimals=0")
+  expect session.say("value a 1 0") == "try a 2 5\n"
+  expect session.say("value a 1 0") == "ignored a\n"
+  expect session.say("seek a/b {terms}") == "try a/b 3 10\n"
+  expect protocol.lines(session.endings(:shutdown))
+    == "failed a/b shutdown evaluations=0\nfailed a shutdown evaluations=1\n"
+
+  (request, reply) = each(
+    ("value a 2 0", "found a input=5 value=0 evaluations=2 rounded=yes"),
+    ("error a 2", "found a input=5.25 value=0 evaluations=2 rounded=no"),
+    ("cancel a", "failed a canceled evaluations=1"),
+  )
+  expect session.say(request) == "failed a/b abandoned evaluations=0\n{reply}\n"
+}
+
+test "decimals that can't be used are refused" {
+  (more, flaw) = each(
+    ("decimals=10", "bad_decimals"),
+    ("decimals=-1", "bad_decimals"),
+    ("decimals=2 step=0.01", "bad_decimals"),
+    ("decimals=10 step=0", "bad_step"),
+  )
+  var session = Session()
+  expect session.say("seek r target=0 start=1 low=0 high=9 {more}") == "refused r {flaw}\n"
+}
+
 test "a search nests in one that's open, one at a time" {
   var session = Session()
   expect session.say("seek a/b {terms}") == "refused a/b no_parent\n"
