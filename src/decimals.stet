@@ -8,6 +8,9 @@ pub fn round(x: F64, places: Int) -> F64 {
   proved require 0 <= places <= max_places
   claim never panics
   claim has_places(result, places)
+  claim if x.decimal_digits() is some((_, exponent)) and exponent >= -places {
+    identical(result, x)
+  }
 
   (digits, exponent) = x.decimal_digits() else return x
   dropped = -exponent - places
@@ -23,5 +26,7 @@ pub fn round(x: F64, places: Int) -> F64 {
 // decimal that has that many.
 pub spec fn has_places(x: F64, places: Int) -> Bool {
   (_, exponent) = x.decimal_digits() else return true  // An infinity or a NaN has no places.
-  exponent >= -places or any digits: Int { identical(x, F64.from_decimal(digits, -places)) }
+  x == 0.0
+    or exponent >= -places
+    or any digits: Int { identical(x, F64.from_decimal(digits, -places)) }
 }

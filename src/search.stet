@@ -6,7 +6,7 @@ import ./samples { Sample, all_miss, are_in_order, are_within, is_untried }
 import ./settling
 import ./strategy
 import ./truth {
-  all_round_to, falls_between_steps, has_settled_answer, is_final, is_true, is_true_answer,
+  falls_between_steps, has_settled_answer, is_final, is_rounded_answer, is_true, is_true_answer,
   is_true_rounding,
 }
 
@@ -34,7 +34,7 @@ pub type Search {
   claim if all_miss(@samples, @goal) {
     not falls_between_steps(@goal, @samples)
   } else if @goal.decimals is some(places) {
-    all_round_to(@goal, @samples, places, @input)
+    is_rounded_answer(@goal, @samples, places, @input)
   } else {
     @goal.prefer is not none and not has_settled_answer(@goal, @samples)
   }

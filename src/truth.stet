@@ -189,13 +189,31 @@ pub spec fn is_true_answer(answer: Answer, goal: Goal, samples: [Sample]) -> Boo
     and (answer.settled == true or samples.size == goal.evaluations)
 }
 
-// Whether each result that was within the tolerance is for this input, or one that rounds to it.
-pub spec fn all_round_to(goal: Goal, samples: [Sample], places: Int, input: F64) -> Bool {
-  0 <= places <= 9 and every sample in samples {
-    if meets(goal, sample) {
-      sample.input == input or round(sample.input, places) == input
-    }
+// Whether no other input has had a result within the tolerance.
+spec fn is_sole_answer(goal: Goal, samples: [Sample], input: F64) -> Bool {
+  every sample in samples {
+    if meets(goal, sample) { sample.input == input }
   }
+}
+
+// Whether there's just one answer so far, and it rounds to this input.
+pub spec fn is_rounded_answer(goal: Goal, samples: [Sample], places: Int, input: F64) -> Bool {
+  0 <= places <= 9 and any full in samples {
+    meets(goal, full)
+      and is_sole_answer(goal, samples, full.input)
+      and identical(round(full.input, places), input)
+  }
+}
+
+// Whether an answer rounds to this input, and so does every other answer but the input itself.
+spec fn all_round_to(goal: Goal, samples: [Sample], places: Int, input: F64) -> Bool {
+  0 <= places <= 9
+    and (any full in samples { meets(goal, full) and round(full.input, places) == input })
+    and every sample in samples {
+      if meets(goal, sample) {
+        sample.input == input or round(sample.input, places) == input
+      }
+    }
 }
 
 // Whether the rounded input is another one, which has missed or which the caller can't be asked
@@ -203,9 +221,7 @@ pub spec fn all_round_to(goal: Goal, samples: [Sample], places: Int, input: F64)
 spec fn cannot_round(goal: Goal, samples: [Sample], places: Int, input: F64) -> Bool {
   0 <= places <= 9
     and round(input, places) != input
-    and (every sample in samples {
-      if meets(goal, sample) { sample.input == input }
-    })
+    and is_sole_answer(goal, samples, input)
     and (not is_available(goal, samples, round(input, places)) or samples.size == goal.evaluations)
 }
 
