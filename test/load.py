@@ -5,6 +5,7 @@ import os
 import socket
 import subprocess
 from concurrent.futures import ThreadPoolExecutor
+from decimal import ROUND_HALF_UP, Decimal
 
 PORT = int(os.environ["PORT"])
 
@@ -86,6 +87,34 @@ def answers_are_settled_among_the_most_steps():
         replies = caller.ask_all([f"value {name} {ticket} {max(0, firsts[name] - int(x))}" for _, name, ticket, x in tries])
 
 
+def longest_searches_are_rounded_on_their_last_evaluation():
+    """Each meets the target on its 999th evaluation. Python's decimals say what it rounds to."""
+    def answer_all(tries, value):
+        return caller.ask_all([f"value {name} {ticket} {value}" for _, name, ticket, _ in tries])
+
+    caller = Caller()
+    terms = "target=0 low=-1e6 high=1e6 evaluations=1000"
+    replies = caller.ask_all([f"seek s{i} {terms} start={i / 7} decimals={i % 10}" for i in range(1000)])
+    tried = [set() for _ in replies]
+    for _ in range(998):
+        for inputs, reply in zip(tried, replies):
+            inputs.add(float(reply[3]))
+        replies = answer_all(replies, 1)
+
+    for i, (reply, ending) in enumerate(zip(replies, answer_all(replies, 0))):
+        full = reply[3]
+        short = float(Decimal(full).quantize(Decimal(10) ** -(i % 10), ROUND_HALF_UP))
+        if short == float(full):
+            expected = f"input={full} value=0 evaluations=999 rounded=yes"
+        elif short in tried[i]:
+            expected = f"input={full} value=0 evaluations=999 rounded=no"
+        else:
+            assert ending[0] == "try" and float(ending[3]) == short, (reply, ending)
+            expected = f"input={ending[3]} value=0 evaluations=1000 rounded=yes"
+            [ending] = answer_all([ending], 0)
+        assert " ".join(ending) == f"found s{i} {expected}", (reply, ending)
+
+
 def deepest_stacks_end_with_diagnoses():
     caller = Caller()
     terms = "target=0 start=1 low=0 high=2"
@@ -115,6 +144,7 @@ try:
     longest_searches_fill_a_connection()
     longest_searches_in_cents_fill_a_connection()
     answers_are_settled_among_the_most_steps()
+    longest_searches_are_rounded_on_their_last_evaluation()
     deepest_stacks_end_with_diagnoses()
     shutdown_gives_a_diagnosis(server)
 finally:
