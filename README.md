@@ -58,7 +58,7 @@ Each message is a line of words, of at most 2,048 bytes. Numbers are 64-bit floa
 
 | The caller sends | To |
 |-|-|
-| `seek NAME target=T start=S low=L high=H` | Start a search from S, among the inputs from L to H inclusive. It may add `tolerance=E`, how far a result may be from T (1e-6 by default), `evaluations=N`, from 1 to 1,000 (200 by default), and `step=D` and `prefer=lowest` or `prefer=highest`, which are described below. The terms come in any order. |
+| `seek NAME target=T start=S low=L high=H` | Start a search from S, among the inputs from L to H inclusive. It may add `tolerance=E`, how far a result may be from T (1e-6 by default), `evaluations=N`, from 1 to 1,000 (200 by default), and `step=D`, `prefer=lowest` or `prefer=highest`, and `decimals=D`, which are described below. The terms come in any order. |
 | `value NAME TICKET Y` | Give the result of a `try`. `nan` and `inf` count as errors, and so does a number that's too large for a float. |
 | `error NAME TICKET` | Say that the formula failed at that input. This uses up an evaluation too. |
 | `cancel NAME` | End a search. |
@@ -69,9 +69,9 @@ Each request gets one reply, at once and in order. A connection may have 1,000 s
 | The server sends | Meaning |
 |-|-|
 | `try NAME TICKET X` | Evaluate X, and reply with this ticket. |
-| `found NAME input=X value=Y evaluations=N` | The answer. The search is over. With `prefer`, the line goes on with `settled=yes` or `settled=no`. |
+| `found NAME input=X value=Y evaluations=N` | The answer. The search is over. With `prefer`, the line goes on with `settled=yes` or `settled=no`, and with `decimals`, with `rounded=yes` or `rounded=no`. |
 | `failed NAME DIAGNOSIS … evaluations=N` | There's no answer. The search is over. |
-| `refused NAME WHY` | That `seek` started nothing. WHY is `not_finite`, `limits_reversed`, `start_outside_limits`, `negative_tolerance`, `bad_evaluation_count`, `bad_step`, `step_too_fine`, `no_steps`, `step_needed`, `name_in_use`, `busy` (1,000 are open), `no_parent`, `parent_busy` or `too_deep`. |
+| `refused NAME WHY` | That `seek` started nothing. WHY is `not_finite`, `limits_reversed`, `start_outside_limits`, `negative_tolerance`, `bad_evaluation_count`, `bad_step`, `step_too_fine`, `no_steps`, `step_needed`, `bad_decimals`, `name_in_use`, `busy` (1,000 are open), `no_parent`, `parent_busy` or `too_deep`. |
 | `ignored NAME` | No such search is open, or it isn't waiting for that ticket. |
 | `bye CAUSE` | The connection is closing. Each open search gets a `failed` line first. |
 
@@ -102,6 +102,28 @@ This finds the first month in which a loan is paid off, where the formula is `ma
     …
     < found months input=42 value=0 evaluations=8 settled=yes
 
+### Rounded answers
+With `decimals=D`, a whole number from 0 to 9, the answer's input is rounded to D decimal places. It's rounded as a spreadsheet does: from its printed digits, to the nearest, with a half going away from zero. So `1.005` becomes `1.01`. It's printed as usual, as `12` and not `12.00`, and is never `-0`.
+
+The search runs just as it would with no `decimals`, until it has an answer. If that input has D places or fewer, it's given at once, with `rounded=yes`. Otherwise **the rounded input is sent as one more `try`**, since an answer is always an input that you evaluated. If that result is within the tolerance too, the rounded input is given with it. Here the formula is `-(price - 12) * (price - 48)`.
+
+    > seek price target=0 start=28 low=0 high=1000 decimals=2
+    …
+    < try price 10 12.000000010888881
+    > value price 10 3.919997125714266e-07
+    < try price 11 12
+    > value price 11 0
+    < found price input=12 value=0 evaluations=11 rounded=yes
+
+The answer is given in full, with its own result and `rounded=no`, if the rounded input:
+- gives an error, or a result that's outside the tolerance, whether now or earlier in the search
+- is outside the limits
+- can't be tried, because the evaluations have run out.
+
+So choose a tolerance that's wide enough for the places that you ask for. `evaluations` counts the extra try, whatever its result. A search that's canceled or abandoned during that try, or whose connection closes, gives no answer, as at any other time. The numbers in a diagnosis aren't rounded.
+
+After all the other checks of the terms, a call is refused as `bad_decimals` if D is outside 0 to 9, or if it has a step as well.
+
 ### Nested searches
 A name is up to 1,024 printable ASCII characters, with no spaces. `a/b` names a search that's nested in the evaluation that `a` is waiting for. It doesn't count toward the 1,000, so there's room for it even on a full connection. A search has one nested search at a time, and they go 16 deep, counting the outermost. Each has its own terms, and inherits none. If you answer or cancel `a` while `a/b` is open, `failed a/b abandoned` comes before the reply.
 
@@ -124,8 +146,9 @@ An evaluation may also start ordinary searches, on any connection. Those may be 
 
 ## What's proved
 These hold for every request, from the moment that it has been parsed until its replies are turned into text.
-- **Answers.** `found` only names an input that its search asked for, with the result that the caller gave, and that result is within the tolerance. So a jump never counts. With no `prefer`, it's the input that was asked for under the request's ticket, and a finite result within the tolerance always ends the search that way.
+- **Answers.** `found` only names an input that its search asked for, with the result that the caller gave, and that result is within the tolerance. So a jump never counts. With no `prefer` or `decimals`, it's the input that was asked for under the request's ticket, and a finite result within the tolerance always ends the search that way.
 - **Preferences.** With `prefer`, the answer is the lowest or highest input whose result was within the tolerance, and `settled` is true to the results that were given. The search ends as soon as its answer is settled, and gives an unsettled one only when its evaluations have run out. Once it holds an answer, it can't end in any of the first seven diagnoses.
+- **Rounding.** With `decimals`, once a result is within the tolerance, the search asks for at most one more, which is for the rounded input, and it can't end in any of the first seven diagnoses. With `rounded=yes`, the input is the rounded one, and it's either printed with at most D places or is the float nearest a decimal that has D. An input that already has few enough places is given at once. `rounded=no` is given only for the reasons above. Only a search with `decimals` has `rounded`.
 - **Limits.** Every `try` is within its search's limits, and is a multiple of its step if it has one. No allowed input is nearer the start than the first try. No search asks for more evaluations than it was allowed, or for the same input twice. Here and below, a step is a whole number over a power of ten. Getting those two from `step=D` is only tested.
 - **Diagnoses.** A search records each input that it asked for with the result that the caller gave. The first seven diagnoses mean what the table above says, of exactly those results. `closest` is the closest, and of several crossings, the one that came nearest the target is described, except that those between steps come first. A search with no answer ends as soon as it has one of those. Results on opposite sides of the target can tie by rounding, but no result lies between `closest`'s and the target.
 - **No giving up.** A search gets one of those seven only when its evaluations have run out, every allowed input has been tried, or it's `between_steps`.
@@ -139,6 +162,8 @@ Parsing a line can't panic either.
 ## What's only tested
 - That a search finds an answer, and how soon. No method can promise that for every formula, and a narrow peak with no slope leading to it may be missed, and so may a small island of values among errors. Smooth formulas usually take 5 to 20 evaluations. That 200 are enough with a step is tested on random formulas, and on one that's made to stall the search.
 - That a step's multiples are the floats nearest the exact decimal products, and which steps are too fine.
+- That rounding picks the nearest decimal, with a half going away from zero, and that the float nearest it is printed with no more places.
+- That `decimals` changes none of the tries before an answer, and so no diagnosis.
 - That a tie goes to the lower input, for the first try and in a diagnosis.
 - What a line is parsed as, the words and numbers of each reply, and which flaw is named when terms are impossible.
 - Sending, and all that closes a connection: a bad line, a timeout, a disconnect, a shutdown, and a caller that stops reading. That includes whether the closing endings are sent, and the cause that they give.
@@ -155,7 +180,8 @@ Running out of memory is neither proved against nor tested. Each connection's li
 | session | A connection's searches: tickets, nesting and quotas |
 | goal, search, diagnosis | One search, and how it ends |
 | grid | A step's multiples |
-| session_rules, truth | The terms of the claims about a session, and what makes a diagnosis or a preferred answer true. Neither runs. |
+| decimals | Rounding an input to its decimal places |
+| session_rules, truth | The terms of the claims about a session, and what makes a diagnosis, or a preferred or rounded answer, true. Neither runs. |
 | strategy | Which input to try next, by widening, closing or exploring |
 | settling | Which to try next, once there's an answer and the caller prefers the lowest or highest |
 | samples, between | What those share: gaps, crossings and splitting a range of floats |
