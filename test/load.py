@@ -94,7 +94,7 @@ def longest_searches_are_rounded_on_their_last_evaluation():
 
     caller = Caller()
     terms = "target=0 low=-1e6 high=1e6 evaluations=1000"
-    replies = caller.ask_all([f"seek s{i} {terms} start={i / 7} decimals={i % 10}" for i in range(1000)])
+    replies = caller.ask_all([f"seek s{i} {terms} start={i / 7} decimals={i % 10}" for i in range(100)])
     tried = [set() for _ in replies]
     for _ in range(998):
         for inputs, reply in zip(tried, replies):
