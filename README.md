@@ -145,27 +145,27 @@ An evaluation may also start ordinary searches, on any connection. Those may be 
 "Both limits" means the lowest and the highest allowed inputs. The first six go on with `closest=X value=Y`, the evaluation that came nearest the target, as in `failed fee jump from=99.99999999999999 to=100 closest=0 value=40 evaluations=200`.
 
 ## What's proved
-These hold for every request, from the moment that it has been parsed until its replies are turned into text.
-- **Answers.** `found` only names an input that its search asked for, with the result that the caller gave, and that result is within the tolerance. So a jump never counts. With no `prefer` or `decimals`, it's the input that was asked for under the request's ticket, and a finite result within the tolerance always ends the search that way.
-- **Preferences.** With `prefer`, the answer is the lowest or highest input whose result was within the tolerance, and `settled` is true to the results that were given. The search ends as soon as its answer is settled, and gives an unsettled one only when its evaluations have run out. Once it holds an answer, it can't end in any of the first seven diagnoses.
-- **Rounding.** With `decimals`, once a result is within the tolerance, the search asks for at most one more, which is for the rounded input, and it can't end in any of the first seven diagnoses. With `rounded=yes`, the input is the rounded one, and it's either printed with at most D places or is the float nearest a decimal that has D. An input that already has few enough places is given at once. `rounded=no` is given only for the reasons above. Only a search with `decimals` has `rounded`.
-- **Limits.** Every `try` is within its search's limits, and is a multiple of its step if it has one. No allowed input is nearer the start than the first try. No search asks for more evaluations than it was allowed, or for the same input twice. Here and below, a step is a whole number over a power of ten. Getting those two from `step=D` is only tested.
-- **Diagnoses.** A search records each input that it asked for with the result that the caller gave. The first seven diagnoses mean what the table above says, of exactly those results. `closest` is the closest, and of several crossings, the one that came nearest the target is described, except that those between steps come first. A search with no answer ends as soon as it has one of those. Results on opposite sides of the target can tie by rounding, but no result lies between `closest`'s and the target.
-- **No giving up.** A search gets one of those seven only when its evaluations have run out, every allowed input has been tried, or it's `between_steps`.
-- **One ending.** A search opens only by its own `seek`, and closes only with an ending, which it gets once. It's `canceled` only by its own `cancel`, and `abandoned` exactly when a search that it's nested in is answered or canceled. The endings for a closing connection have one for each open search, and no request is handled after them. Every ending's `evaluations` is the number of results that its search was given.
+These hold for every request, from the moment that it has been parsed until its replies are turned into text. They take two calculations as given, which are only tested: turning `step=D` into an exact decimal, and choosing which decimal an input rounds to. A *search diagnosis* is one of the first seven in the table above, from `between_steps` to `all_errors`.
+- **Answers.** `found` only names an input that its search asked for, with the result that the caller gave, and that result is within the tolerance. So a jump never counts. Once a result is within the tolerance, there can be no search diagnosis. With no `prefer` or `decimals`, that result ends the search at once, as its answer.
+- **Preferences.** With `prefer`, the answer is the lowest or highest of the inputs that were tried and had a result within the tolerance. `settled` is true of the results that were given. The search ends as soon as its answer is settled, and gives an unsettled one only when its evaluations have run out.
+- **Rounding.** With `decimals`, an answer that already has D places or fewer is given at once. Any other takes at most one more try, which is for the rounded input. With `rounded=yes`, the input is the rounded one, and is the float nearest a decimal of at most D places. `rounded=no` is given only for the reasons under "Rounded answers". Only a search with `decimals` has `rounded`.
+- **Limits.** Every `try` is within its search's limits, and is a multiple of its step if it has one. No allowed input is nearer the start than the first try. No search asks for more evaluations than it was allowed, or for the same input twice.
+- **Diagnoses.** A search diagnosis means what the table says, of exactly the results that the caller gave. `closest` is the input whose result came nearest the target. Of several crossings, the one that came nearest is described, but `between_steps` comes before any other, and ends the search as soon as it's true. Nearness is measured in floats, so two results on opposite sides of the target can tie by rounding.
+- **No giving up.** A search diagnosis comes only when the evaluations have run out, every allowed input has been tried, or it's `between_steps`.
+- **One ending.** A search opens only by its own `seek`, and closes only with an ending, which it gets once. It's `canceled` only by its own `cancel`, and `abandoned` exactly when a search that it's nested in is given its result or is canceled. A closing connection's endings have one for each open search, and no request is handled after them. Every ending's `evaluations` is the number of results that its search was given.
 - **Tickets.** They're never reused on a connection. A result is acted on if its search is waiting for that ticket. Any other is `ignored`, and changes nothing.
-- **Refusals.** A `seek` starts its search unless its terms are impossible, or the grounds that `refused` gives are true. A refusal changes nothing. A nested search with valid terms and a free name starts at once, however many others are open, if its parent has no other and is less than 16 deep.
-- **No waiting.** Handling a request never waits, always finishes, and gives at least one reply. It can't panic, short of using 2^63 tickets or running out of memory. Its replies are passed on for sending before the next line is read.
+- **Refusals.** A `seek` with valid terms starts its search, or is refused for a reason that's true. A refusal changes nothing. A nested search with valid terms and a free name starts at once, however many others are open, if its parent has no other nested search and is less than 16 deep.
+- **No waiting.** Working out a request's replies never waits, always finishes, and gives at least one. It can't panic, short of using 2^63 tickets or running out of memory. The replies are passed on for sending before the next line is read. Sending them can wait, if the caller isn't reading.
 
 Parsing a line can't panic either.
 
 ## What's only tested
-- That a search finds an answer, and how soon. No method can promise that for every formula, and a narrow peak with no slope leading to it may be missed, and so may a small island of values among errors. Smooth formulas usually take 5 to 20 evaluations. That 200 are enough with a step is tested on random formulas, and on one that's made to stall the search.
+- That a search finds an answer, and how soon. No method can promise that for every formula. It may miss a narrow peak with no slope leading to it, a small island of values among errors, or an answer among several jumps or poles. Even after `between_steps`, there may be an answer elsewhere. Smooth formulas usually take 5 to 20 evaluations. That 200 are enough with a step is tested on random formulas, and on one that's made to stall the search.
 - That a step's multiples are the floats nearest the exact decimal products, and which steps are too fine.
 - That rounding picks the nearest decimal, with a half going away from zero, and that the float nearest it is printed with no more places.
 - That `decimals` changes none of the tries before an answer, and so no diagnosis.
 - That a tie goes to the lower input, for the first try and in a diagnosis.
-- What a line is parsed as, the words and numbers of each reply, and which flaw is named when terms are impossible.
+- What a line is parsed as, the default tolerance and count, the words and numbers of each reply, and which flaw is named when terms are impossible.
 - Sending, and all that closes a connection: a bad line, a timeout, a disconnect, a shutdown, and a caller that stops reading. That includes whether the closing endings are sent, and the cause that they give.
 - That a full server says `bye server_full` at once, and goes on serving those who are connected. test/full.py fills the built server.
 - The largest sizes, over real sockets, in test/load.py. slow/quotas.py, which is run by hand, fills every quota of a connection at once.
