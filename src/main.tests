@@ -11,10 +11,27 @@ fn send(connection: Str, text: Str) -> Text {
   write_bytes(connection, text, 1s).bytes().utf8_lossy()
 }
 
+// Sends a line that has to get a `try` of this input, and returns the ticket.
+fn ticket_for(connection: Str, line: Str, input: Str) -> Int {
+  reply = send(connection, "{line}\n")
+  ticket = first_ticket(reply)
+  expect reply == "try {line.words().list()[1]} {ticket} {input}\n"
+  ticket
+}
+
+fn first_ticket(replies: Str) -> Int {
+  replies.words().get(2)?.to_int() else panic("no ticket: {replies}")
+}
+
+// Starts a search on the usual terms, and returns its ticket.
+fn open_search(connection: Str, name: Str) -> Int {
+  ticket_for(connection, "seek {name} {terms}", "1")
+}
+
 test "a call with impossible terms is refused, and the connection stays open" with scenarios {
   with_server(() => {
     expect send("a", "seek p target=0 start=5 low=0 high=1\n") == "refused p start_outside_limits\n"
-    expect send("a", "seek p target=0 start=1 low=0 high=1\n") == "try p 1 1\n"
+    _ = ticket_for("a", "seek p target=0 start=1 low=0 high=1", "1")
   })
 }
 
@@ -28,19 +45,19 @@ test "a bad line closes the connection" with scenarios {
 
 test "a result that's too large for a float is an error, and ends no search" with scenarios {
   with_server(() => {
-    expect send("a", "seek p {terms}\nseek q {terms}\n") == "try p 1 1\ntry q 2 1\n"
+    (p, q) = (open_search("a", "p"), open_search("a", "q"))
 
     // This is the largest float, printed to a spreadsheet's 15 digits.
-    expect send("a", "value p 1 1.79769313486232E+308\n") == "try p 3 1.1\n"
-    expect send("a", "value q 2 0\n") == "found q input=1 value=0 evaluations=1\n"
+    _ = ticket_for("a", "value p {p} 1.79769313486232E+308", "1.1")
+    expect send("a", "value q {q} 0\n") == "found q input=1 value=0 evaluations=1\n"
   })
 }
 
 test "callers that use the same name at the same time have their own searches" with scenarios {
   with_server(() => {
     endings = simulate(only: [], () => tasks.map_index(3, i => {
-      expect send("caller-{i}", "seek p target={i} start={i} low=0 high=9\n") == "try p 1 {i}\n"
-      send("caller-{i}", "value p 1 {i}\n")
+      ticket = ticket_for("caller-{i}", "seek p target={i} start={i} low=0 high=9", "{i}")
+      send("caller-{i}", "value p {ticket} {i}\n")
     }))
 
     expect endings == List.filled_by(3, i => "found p input={i} value={i} evaluations=1\n")
@@ -70,8 +87,10 @@ test "an evaluation runs a search of its own, on the same connection or another"
 
 const terms = "target=0 start=1 low=0 high=9"
 
-fn open_nested_searches() {
-  expect send("a", "seek p {terms}\nseek p/q {terms}\n") == "try p 1 1\ntry p/q 2 1\n"
+// Returns the inner search's ticket.
+fn open_nested_searches() -> Int {
+  _ = open_search("a", "p")
+  open_search("a", "p/q")
 }
 
 fn expect_closed_by(cause: Str, last_input: Str) {
@@ -84,7 +103,7 @@ fn expect_closed_by(cause: Str, last_input: Str) {
 test "a bad or overlong line ends each search with a diagnosis" with scenarios {
   line = each("value p\n", "seek r {terms} decimals=2.5\n", "x".repeat(2049) + "\n")
   with_server(() => {
-    open_nested_searches()
+    _ = open_nested_searches()
     expect_closed_by("bad_line", line)
   })
 }
@@ -92,7 +111,7 @@ test "a bad or overlong line ends each search with a diagnosis" with scenarios {
 test "ten silent minutes end each search with a diagnosis, and a ping puts that off"
     with scenarios {
   with_server(() => {
-    open_nested_searches()
+    _ = open_nested_searches()
     wait(9m)
     expect send("a", "ping\n") == "pong\n"
     wait(9m)
@@ -104,7 +123,7 @@ test "ten silent minutes end each search with a diagnosis, and a ping puts that 
 
 test "a shutdown ends each search with a diagnosis, without waiting for the caller" with scenarios {
   with_server(() => {
-    open_nested_searches()
+    _ = open_nested_searches()
     since = checkpoint()
     send_sigterm()
     expect since.exit_codes() == [0]
@@ -115,8 +134,8 @@ test "a shutdown ends each search with a diagnosis, without waiting for the call
 
 test "a shutdown doesn't wait for the rest of a line" with scenarios {
   with_server(() => {
-    open_nested_searches()
-    expect send("a", "value p/q 2 0") == ""
+    ticket = open_nested_searches()
+    expect send("a", "value p/q {ticket} 0") == ""
     since = checkpoint()
     send_sigterm()
     expect checkpoint().at - since.at < 1000
@@ -147,16 +166,17 @@ fn main_with_two_slots() -> u8 {
 test "a full server turns a new caller away at once, and open searches go on" with scenarios {
   pause = each(0s, 9m)
   scenarios.run(main_with_two_slots, () => {
-    for caller in ["a", "b"] { expect send(caller, "seek p {terms}\n") == "try p 1 1\n" }
+    _ = open_search("a", "p")
+    ticket = open_search("b", "p")
     wait(pause)
     reply = write_bytes("c", "seek inner {terms}\n", 10ms)
     expect reply.bytes() == "bye server_full\n" and reply.is_closed()
 
-    expect send("a", "seek p/q {terms}\n") == "try p/q 2 1\n"
-    expect send("b", "value p 1 0\n") == "found p input=1 value=0 evaluations=1\n"
+    _ = open_search("a", "p/q")
+    expect send("b", "value p {ticket} 0\n") == "found p input=1 value=0 evaluations=1\n"
     close("b")
     wait(1s)
-    expect send("d", "seek inner {terms}\n") == "try inner 1 1\n"
+    _ = open_search("d", "inner")
   })
 }
 
@@ -186,8 +206,10 @@ test "a caller may send 2 MB ahead, and leave the replies unread for under ten m
     socket = connect()
     expect tasks.limit_waits(1s, () => Net.write(socket, longest_calls(1000))) is :sent
     wait(595s)
-    replies = List.filled_by(1000, i => "try {i.zero_pad(1024)} {i + 1} 1\n")
-    expect read_replies(socket) == (replies.join(""), true)
+    (replies, is_open) = read_replies(socket)
+    first = first_ticket(replies)
+    expect is_open
+    expect replies == List.filled_by(1000, i => "try {i.zero_pad(1024)} {first + i} 1\n").join("")
   })
 }
 
@@ -195,9 +217,11 @@ test "a caller may spend two minutes on an evaluation while other tries are back
     with scenarios {
   with_server(() => {
     socket = connect()
-    expect Net.write(socket, longest_calls(1000)) is :sent
+    expect Net.write(socket, longest_calls(1)) is :sent
+    ticket = first_ticket(read_replies(socket).0)
+    expect Net.write(socket, longest_calls(1000)[longest_calls(1).size..]) is :sent
     wait(2m)
-    expect Net.write(socket, "value {0.zero_pad(1024)} 1 0\n") is :sent
+    expect Net.write(socket, "value {0.zero_pad(1024)} {ticket} 0\n") is :sent
     expect read_replies(socket).0.ends_with(" input=1 value=0 evaluations=1\n")
   })
 }
@@ -228,11 +252,11 @@ test "a caller that reads nothing for ten minutes is disconnected, and holds up 
     socket = connect()
     expect Net.write(socket, longest_calls(1000)) is :sent
     wait(570s)
-    expect send("other", "seek p {terms}\n") == "try p 1 1\n"
+    ticket = open_search("other", "p")
     wait(35s)
     (replies, is_open) = read_replies(socket)
     expect not is_open and not replies.contains("bye")
-    expect send("other", "value p 1 0\n") == "found p input=1 value=0 evaluations=1\n"
+    expect send("other", "value p {ticket} 0\n") == "found p input=1 value=0 evaluations=1\n"
   })
 }
 
@@ -305,34 +329,36 @@ test "a shutdown ends every search at once, however far ahead its caller is" wit
   })
 }
 
-// The caller may have been about to send `value p 1 0.5`.
+// The caller may have been about to send 0.5.
 test "a result that's cut off by a disconnect isn't taken" with scenarios {
   with_server(() => {
     socket = connect()
-    expect Net.write(socket, "seek p {terms}\nvalue p 1 0") is :sent
+    expect Net.write(socket, "seek p {terms}\n") is :sent
+    ticket = first_ticket(read_replies(socket).0)
+    expect Net.write(socket, "value p {ticket} 0") is :sent
     Net.shutdown(socket)
     expect read_replies(socket)
-      == ("try p 1 1\nfailed p disconnected evaluations=0\nbye disconnected\n", false)
+      == ("failed p disconnected evaluations=0\nbye disconnected\n", false)
   })
 }
 
 test "a caller that hasn't finished a first line gives way on a full server" with scenarios {
   begun = each("", "se")
   scenarios.run(main_with_two_slots, () => {
-    expect send("a", "seek p {terms}\n") == "try p 1 1\n"
+    ticket = open_search("a", "p")
     socket = connect()
     expect Net.write(socket, begun) is :sent
     wait(10s)
     expect send("b", "ping\n") == "pong\n"
     expect not read_replies(socket).1
-    expect send("a", "value p 1 0\n") == "found p input=1 value=0 evaluations=1\n"
+    expect send("a", "value p {ticket} 0\n") == "found p input=1 value=0 evaluations=1\n"
   })
 }
 
 test "ten silent minutes in mid-line end each search with a diagnosis" with scenarios {
   with_server(() => {
-    open_nested_searches()
-    expect send("a", "value p/q 2 0") == ""
+    ticket = open_nested_searches()
+    expect send("a", "value p/q {ticket} 0") == ""
     wait(9m)
     expect send("a", "") == ""
     wait(1m)

@@ -21,16 +21,22 @@ def ask(caller, line):
     return caller.readline()
 
 
+def ticket_in(reply, name):
+    ticket = reply.split()[2]
+    assert reply == f"try {name} {ticket} 1\n", reply
+    return ticket
+
+
 def fill():
-    """Opens a search on one connection after another, and returns those that got in."""
+    """Opens a search on one connection after another, and returns those that got in, with their tickets."""
     callers = []
     for _ in range(FILES):
         caller = connect()
         reply = ask(caller, f"seek a {TERMS}")
-        if reply != "try a 1 1\n":
+        if not reply.startswith("try "):
             assert reply == "bye server_full\n" and caller.read() == "", reply
             return callers
-        callers.append(caller)
+        callers.append((caller, ticket_in(reply, "a")))
     raise AssertionError("the server never filled up")
 
 
@@ -39,12 +45,12 @@ def a_full_server_says_so_and_goes_on():
     assert len(callers) >= FILES // 2
     assert connect().read() == "bye server_full\n"
 
-    for caller in callers:
-        assert ask(caller, f"seek a/b {TERMS}") == "try a/b 2 1\n"
-        assert ask(caller, "value a/b 2 0") == "found a/b input=1 value=0 evaluations=1\n"
-        assert ask(caller, "value a 1 0") == "found a input=1 value=0 evaluations=1\n"
+    for caller, outer in callers:
+        inner = ticket_in(ask(caller, f"seek a/b {TERMS}"), "a/b")
+        assert ask(caller, f"value a/b {inner} 0") == "found a/b input=1 value=0 evaluations=1\n"
+        assert ask(caller, f"value a {outer} 0") == "found a input=1 value=0 evaluations=1\n"
 
-    callers.pop().close()
+    callers[-1][0].close()
     deadline = time.monotonic() + 20
     while (reply := ask(connect(), "ping")) != "pong\n":
         assert reply == "bye server_full\n" and time.monotonic() < deadline, reply
