@@ -64,6 +64,24 @@ test "callers that use the same name at the same time have their own searches" w
   })
 }
 
+type Break = stay_open | hang_up | restart
+
+test "a result that's owed to one connection is ignored on another" with scenarios {
+  between = each(Break.all)
+  with_server(() => {
+    late = ticket_for("first", "seek a target=0 start=1 low=0 high=9", "1")
+    match between {
+      :stay_open => {}
+      :hang_up => close("first")
+      :restart => scenarios.start([])
+    }
+
+    ticket = ticket_for("second", "seek a target=0 start=7 low=0 high=9", "7")
+    expect send("second", "value a {late} 0\n") == "ignored a\n"
+    expect send("second", "value a {ticket} 0\n") == "found a input=7 value=0 evaluations=1\n"
+  })
+}
+
 // Runs a search to its answer as a plain, blocking caller would, and returns the input it found.
 fn solve(connection: Str, name: Str, target: F64, formula: fn(F64) -> F64) -> F64 {
   var line = send(connection, "seek {name} target={target} start=1 low=0 high=1000\n")
