@@ -82,6 +82,66 @@ test "a result that's owed to one connection is ignored on another" with scenari
   })
 }
 
+type Line = first | second | third
+
+// To `ask` is to get a new try, by starting a search or by giving the open one an error.
+type Event = ask(Line) | cancel(Line) | hang_up(Line) | restart
+type Events = List<Event> where it.size <= 12
+
+// Every search has the same name, and every result that's resent would be an answer if it were
+// taken.
+test "a search takes no result but the one that it's waiting for, from any connection or run" (
+  events: Events,
+) with scenarios {
+  with_server(() => {
+    var given = List<Int>(), awaited = Map<Text, Int>(), connected = Set<Text>()
+    for event in [Event.ask(:first)] + events + [Event.ask(:second)] {
+      match event {
+        :ask(line) => {
+          request = if awaited.get(line.name) is some(owed) {
+            "error a {owed}"
+          } else {
+            "seek a {terms}"
+          }
+
+          ticket = first_ticket(send(line.name, "{request}\n"))
+          expect 1 <= ticket <= 999_999_999_999_999
+          for other in given {
+            expect send(line.name, "value a {other} 0\n") == "ignored a\n"
+          }
+
+          given.push(ticket)
+          awaited[line.name] = ticket
+          connected.add(line.name)
+        }
+        :cancel(line) => if awaited.swap_remove(line.name) is not none {
+          expect send(line.name, "cancel a\n").starts_with("failed a canceled ")
+        }
+        :hang_up(line) => {
+          if connected.swap_remove(line.name) { close(line.name) }
+          awaited.swap_remove(line.name)
+        }
+        :restart => {
+          scenarios.kill()
+          scenarios.start([])
+          for line in connected { close(line) }
+          connected.clear()
+          awaited.clear()
+        }
+      }
+    }
+
+    // Each result is also tried on the searches that were already waiting when it was asked for.
+    for line, ticket in awaited {
+      for other in given.filter(each => each != ticket) {
+        expect send(line, "value a {other} 0\n") == "ignored a\n"
+      }
+
+      expect send(line, "value a {ticket} 0\n").starts_with("found a ")
+    }
+  })
+}
+
 // Runs a search to its answer as a plain, blocking caller would, and returns the input it found.
 fn solve(connection: Str, name: Str, target: F64, formula: fn(F64) -> F64) -> F64 {
   var line = send(connection, "seek {name} target={target} start=1 low=0 high=1000\n")
