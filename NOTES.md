@@ -9,7 +9,7 @@
 3. I'm never asked for more evaluations than I allowed.
 4. A search that I start during an evaluation never waits for another search to end.
 5. Every search ends once, with an answer or a true diagnosis. `between_steps` and `settled=yes` are true of the results that I gave.
-6. A late or repeated result is never taken for the result of another evaluation.
+6. A late or repeated result is never taken for the result of another evaluation, whichever connection I send it on. README.md gives the chance that's left.
 7. With `rounded=yes`, the input has at most the decimal places that I asked for.
 8. Asking for `decimals` never turns an answer into a diagnosis, or changes a diagnosis.
 
@@ -21,7 +21,6 @@
 - With a step, the default 200 evaluations are enough for a formula that never fails, and either never falls or never rises, whatever the limits. The search finds an answer if any allowed input is one, and settles it if asked.
 - A multiple of the step is rounded to a float before it's compared with the limits, so `high=0.3 step=0.1` allows 0.3. A step that's larger than both limits' sizes is fine, and allows at most zero.
 - The tolerance is an absolute amount of the result, and is tested in 64-bit floats, as `abs(value - target) <= tolerance`. Results on opposite sides of the target are compared for nearness in the same way, and those on one side exactly. In a tie, a diagnosis takes the lowest input.
-- Tickets start again on each connection, so a result that's owed to a lost connection mustn't be sent on a new one.
 - One evaluation has no time limit. A search stays open as long as its connection does.
 - A line that isn't a request closes the connection. That includes an empty line, an unknown or repeated term, and a name that has an empty part or is too long, even if it's a nested search's.
 - A shutdown ends open searches at once, and doesn't wait for them to finish. Requests that it hasn't handled by then get no reply. A caller that has stopped reading delays it by at most four seconds, and may find its last line cut off.

@@ -10,7 +10,7 @@ A search widens from its start until it traps a crossing of the target, and then
 There's no sign-in or encryption, so listen only where your own callers can reach it. Nothing is saved, and connections share nothing.
 
 ## An example
-`>` is the caller, whose formula is `(price - 4) * 800 - 6000`, and `<` is the server.
+`>` is the caller, whose formula is `(price - 4) * 800 - 6000`, and `<` is the server. Real tickets are longer than those on this page.
 
     > seek price target=0 start=10 low=0 high=100
     < try price 1 10
@@ -74,6 +74,9 @@ Each request gets one reply, at once and in order. A connection may have 1,000 s
 | `refused NAME WHY` | That `seek` started nothing. WHY is `not_finite`, `limits_reversed`, `start_outside_limits`, `negative_tolerance`, `bad_evaluation_count`, `bad_step`, `step_too_fine`, `no_steps`, `step_needed`, `bad_decimals`, `name_in_use`, `busy` (1,000 are open), `no_parent`, `parent_busy` or `too_deep`. |
 | `ignored NAME` | No such search is open, or it isn't waiting for that ticket. |
 | `bye CAUSE` | The connection is closing. Each open search gets a `failed` line first. |
+
+### Tickets
+A ticket is a positive whole number, and is good only on the connection that gave it. Each connection counts up from a random place among the first 10^14. So a result with another connection's ticket is `ignored`, even if the server has restarted since. **The chance that such a result matches by accident is at most 1 in 10^14.** Tickets have at most 15 digits, so that a cell can hold them, until one connection has used 9 × 10^14 of them. At a million a second, that takes 28 years.
 
 ### Steps
 With `step=D`, the allowed inputs are the whole multiples of D, counted from zero, that lie within the limits. With no step, they're all the floats within the limits. D stands for its shortest decimal, and each multiple is the float nearest the exact product, so with `step=0.01` it's `11.79`, and never `11.790000000000001`.
@@ -153,7 +156,7 @@ These hold for every request, from the moment that it has been parsed until its 
 - **Diagnoses.** A search diagnosis means what the table says, of exactly the results that the caller gave. `closest` is the input whose result came nearest the target. Of several crossings, the one that came nearest is described, but `between_steps` comes before any other, and ends the search as soon as it's true. Nearness is measured in floats, so two results on opposite sides of the target can tie by rounding.
 - **No giving up.** A search diagnosis comes only when the evaluations have run out, every allowed input has been tried, or it's `between_steps`.
 - **One ending.** A search opens only by its own `seek`, and closes only with an ending, which it gets once. It's `canceled` only by its own `cancel`, and `abandoned` exactly when a search that it's nested in is given its result or is canceled. A closing connection's endings have one for each open search, and no request is handled after them. Every ending's `evaluations` is the number of results that its search was given.
-- **Tickets.** They're never reused on a connection. A result is acted on if its search is waiting for that ticket. Any other is `ignored`, and changes nothing.
+- **Tickets.** They're never reused on a connection, and count up from a number that's drawn for it, from 10^14 choices. That the draw is random is taken as given. A result is acted on if its search is waiting for that ticket. Any other is `ignored`, and changes nothing.
 - **Refusals.** A `seek` with valid terms starts its search, or is refused for a reason that's true. A refusal changes nothing. A nested search with valid terms and a free name starts at once, however many others are open, if its parent has no other nested search and is less than 16 deep.
 - **No waiting.** Working out a request's replies never waits, always finishes, and gives at least one. It can't panic, short of using 2^63 tickets or running out of memory. The replies are passed on for sending before the next line is read. Sending them can wait, if the caller isn't reading.
 
@@ -167,6 +170,7 @@ Parsing a line can't panic either.
 - That a tie goes to the lower input, for the first try and in a diagnosis.
 - What a line is parsed as, the default tolerance and count, the words and numbers of each reply, and which flaw is named when terms are impossible.
 - Sending, and all that closes a connection: a bad line, a timeout, a disconnect, a shutdown, and a caller that stops reading. That includes whether the closing endings are sent, and the cause that they give.
+- That a ticket from another connection, or from before a restart, is `ignored`, and that tickets keep to 15 digits.
 - That a full server says `bye server_full` at once, and goes on serving those who are connected. test/full.py fills the built server.
 - The largest sizes, over real sockets, in test/load.py. slow/quotas.py, which is run by hand, fills every quota of a connection at once.
 

@@ -19,8 +19,10 @@ data Waiting { name: Text, ticket: Int, search: Search }
 
 pub type Session {
   stacks: Map<Text, List<Waiting>> = Map(),  // by the outermost name, with that search first
-  last_ticket: Int = 0,  // Tickets aren't reused, so a late result can't reach a later search.
+  last_ticket: Int,  // Tickets aren't reused, so a late result can't reach a later search.
 }
+  claim @last_ticket >= 0
+
   // No open evaluation has a ticket that's yet to be given out.
   claim every _, stack in @stacks {
     every waiting in stack { waiting.ticket <= @last_ticket }
@@ -29,7 +31,12 @@ pub type Session {
   claim every key, stack in @stacks { is_stack(key, stack) }
   claim @stacks.size <= 1000
 
-pub fn Session.new() -> Session { Session {} }
+// Its tickets count up from just above `base`.
+pub fn Session.new(base: Size) -> Session {
+  claim result.last_ticket == base
+
+  Session { last_ticket: base }
+}
 
 fn outermost_name(name: Str) -> Str { name.cut('/').0 }
 

@@ -7,7 +7,7 @@ fn Session.say(edit self, line: Str) -> Text {
 }
 
 test "searches are answered in any order" {
-  var session = Session()
+  var session = Session(0)
   expect session.say("seek a {terms}") == "try a 1 10\n"
   expect session.say("seek b {terms} evaluations=2") == "try b 2 10\n"
   expect session.say("error b 2") == "try b 3 11\n"
@@ -16,21 +16,21 @@ test "searches are answered in any order" {
 }
 
 test "a name in use is refused, and its search goes on" {
-  var session = Session()
+  var session = Session(0)
   _ = session.say("seek a {terms}")
   expect session.say("seek a target=1 start=1 low=1 high=1") == "refused a name_in_use\n"
   expect session.say("value a 1 5") == "found a input=10 value=5 evaluations=1\n"
 }
 
 test "a repeated result isn't taken for the next input's" {
-  var session = Session()
+  var session = Session(0)
   _ = session.say("seek a {terms}")
   expect session.say("value a 1 0") == "try a 2 11\n"
   expect session.say("value a 1 5") == "ignored a\n"
 }
 
 test "a late result doesn't reach a new search with the same name" {
-  var session = Session()
+  var session = Session(0)
   _ = session.say("seek a {terms}")
   expect session.say("cancel a") == "failed a canceled evaluations=0\n"
   expect session.say("cancel a") == "ignored a\n"
@@ -39,7 +39,7 @@ test "a late result doesn't reach a new search with the same name" {
 }
 
 test "a call over the quota is refused at once, until a search ends" {
-  var session = Session()
+  var session = Session(0)
   for i in 0..1000 { expect session.say("seek s{i} {terms}").starts_with("try ") }
   expect session.say("seek extra {terms}") == "refused extra busy\n"
   _ = session.say("cancel s7")
@@ -47,7 +47,7 @@ test "a call over the quota is refused at once, until a search ends" {
 }
 
 test "a diagnosis says where the crossing is, and what came closest" {
-  var session = Session()
+  var session = Session(0)
   _ = session.say("seek a {terms} evaluations=2")
   _ = session.say("value a 1 4")
   expect session.say("value a 2 7")
@@ -56,7 +56,7 @@ test "a diagnosis says where the crossing is, and what came closest" {
 
 // Answers each `try` from the formula. Returns the inputs as they were sent, and the last line.
 fn play(call: Str, formula: fn(F64) -> F64) -> (List<Text>, Text) {
-  var session = Session(), line = session.say("seek a {call}"), tries = List<Text>()
+  var session = Session(0), line = session.say("seek a {call}"), tries = List<Text>()
   while line.words().list() is ["try", _, ticket, input] {
     tries.push(input)
     line = session.say("value a {ticket} {formula(input.to_float() else panic("not a number"))}")
@@ -140,7 +140,7 @@ test "a step that can't be used is refused" {
     ("high=9 prefer=lowest", "refused r step_needed"),
     ("high=1e13 step=0.01", "try r 1 0.5"),
   )
-  var session = Session()
+  var session = Session(0)
   expect session.say("seek r target=0 start=0.5 low=0.2 {more}") == "{reply}\n"
 }
 
@@ -161,7 +161,7 @@ test "the first month in which a loan is paid off is found, or the last" {
 }
 
 test "a search that holds an answer is stopped like any other, and passes on no terms" {
-  var session = Session()
+  var session = Session(0)
   expect session.say("seek a target=0 start=5 low=0 high=9 step=1 prefer=lowest") == "try a 1 5\n"
   expect session.say("value a 1 0").starts_with("try a 2 ")
   expect session.say("seek a/b target=0 start=0.5 low=0 high=1") == "try a/b 3 0.5\n"
@@ -172,7 +172,7 @@ test "a search that holds an answer is stopped like any other, and passes on no 
 }
 
 test "a nested search that holds an answer is abandoned with its evaluation" {
-  var session = Session()
+  var session = Session(0)
   _ = session.say("seek a {terms}")
   _ = session.say("seek a/b {terms} step=1 prefer=highest")
   expect session.say("value a/b 2 5").starts_with("try a/b 3 ")
@@ -235,7 +235,7 @@ test "the numbers in a diagnosis aren't rounded" {
 }
 
 test "a nested search doesn't inherit decimals" {
-  var session = Session()
+  var session = Session(0)
   expect session.say("seek a target=0 start=5 low=0 high=9 decimals=0") == "try a 1 5\n"
   expect session.say("seek a/b target=0 start=0.25 low=0 high=1") == "try a/b 2 0.25\n"
   expect session.say("value a/b 2 0") == "found a/b input=0.25 value=0 evaluations=1\n"
@@ -243,7 +243,7 @@ test "a nested search doesn't inherit decimals" {
 }
 
 test "the try of a rounded input is like any other" {
-  var session = Session()
+  var session = Session(0)
   _ = session.say("seek a target=0 start=5.25 low=0 high=9 decimals=0")
   expect session.say("value a 1 0") == "try a 2 5\n"
   expect session.say("value a 1 0") == "ignored a\n"
@@ -266,12 +266,12 @@ test "decimals that can't be used are refused" {
     ("decimals=2 step=0.01", "bad_decimals"),
     ("decimals=10 step=0", "bad_step"),
   )
-  var session = Session()
+  var session = Session(0)
   expect session.say("seek r target=0 start=1 low=0 high=9 {more}") == "refused r {flaw}\n"
 }
 
 test "a search nests in one that's open, one at a time" {
-  var session = Session()
+  var session = Session(0)
   expect session.say("seek a/b {terms}") == "refused a/b no_parent\n"
   _ = session.say("seek a {terms}")
   expect session.say("seek a/b/c {terms}") == "refused a/b/c no_parent\n"
@@ -283,7 +283,7 @@ test "a search nests in one that's open, one at a time" {
 }
 
 test "nested searches end with the evaluation that they serve" {
-  var session = Session()
+  var session = Session(0)
   for name in ["a", "a/b", "a/b/c"] { _ = session.say("seek {name} {terms}") }
   expect session.say("value a 2 0") == "ignored a\n"
 
@@ -295,7 +295,7 @@ test "nested searches end with the evaluation that they serve" {
 }
 
 test "on a full connection, every search can still nest to the full depth" {
-  var session = Session()
+  var session = Session(0)
   for depth in 0..16 {
     for i in 0..1000 {
       expect session.say("seek s{i}{"/n".repeat(depth)} {terms}").starts_with("try ")
@@ -330,7 +330,7 @@ data Asked { ticket: Int, input: F64, count: Int }
 
 test "a caller's own record agrees with every reply" (moves: List<Move>) {
   call = Terms { target: 5.0, start: 10.0, low: 0.0, high: 11.5, tolerance: 0.25, evaluations: 4 }
-  var session = Session(), open = Map<Text, Asked>(), tickets = Set<Int>()
+  var session = Session(0), open = Map<Text, Asked>(), tickets = Set<Int>()
   for move in moves {
     request: Request = match move {
       :seek(name) => :seek(name.text, call)

@@ -1,4 +1,5 @@
 // Handles one connection: it reads each line, and sends the replies.
+import clock { random_id }
 import net
 import tasks
 import server/listener
@@ -22,12 +23,22 @@ pub const options: listener.Options = listener.Options {
 // A caller may send a request for each of its stacks before it reads any reply.
 const max_unread_input = max_stacks * protocol.max_line_size
 
+// A connection's tickets start at a random one of this many places, so the chance that a search is
+// waiting for any one ticket from elsewhere is at most one in this many. Nothing has to survive a
+// restart. At a million evaluations a second, tickets keep to 15 digits for 28 years.
+const ticket_bases = 100_000_000_000_000
+
 pub fn handle_connection(edit connection: listener.Connection) {
   // The closing endings are given at most once, and no search moves after them.
   claim Session.endings.calls.size <= 1
   claim before Session.handle(_, _) { Session.endings never called }
 
-  var session = Session()
+  // Each connection draws its own tickets, with the odds that README.md gives.
+  claim before Session.new(base) {
+    last random_id(limit) returned drawn and base == drawn and limit == 100_000_000_000_000
+  }
+
+  var session = Session(random_id(ticket_bases))
   answer_requests(edit connection, edit session) catch reason {
     if cause_of(reason) is some(cause) {
       as_cleanup(() => send(edit connection, protocol.lines(session.endings(cause))))
