@@ -53,6 +53,56 @@ test "a result that's too large for a float is an error, and ends no search" wit
   })
 }
 
+// Returns the tickets of a search that has one evaluation, and of another.
+fn open_two_searches() -> (Int, Int) {
+  (
+    ticket_for("a", "seek a target=0 start=1 low=0 high=9 evaluations=1", "1"),
+    ticket_for("a", "seek b target=0 start=2 low=0 high=9", "2"),
+  )
+}
+
+test "a cell's error counts as one error, in its own search" with scenarios {
+  (verb, rest) = each(
+    ("value", " #DIV/0!"),
+    ("value", ""),
+    ("value", " #ЗНАЧ!"),
+    ("value", " 0 000,50"),
+    ("error", " #DIV/0! in B7"),
+    ("error", " 0"),
+  )
+  with_server(() => {
+    (a, b) = open_two_searches()
+    expect send("a", "{verb} a {a}{rest}\n") == "failed a all_errors evaluations=1\n"
+    expect send("a", "value b {b} 0\n") == "found b input=2 value=0 evaluations=1\n"
+  })
+}
+
+test "a cell's error is ignored with the wrong ticket, and is a bad line with none" with scenarios {
+  with_server(() => {
+    (_, b) = open_two_searches()
+    expect send("a", "value a {b} #N/A\n") == "ignored a\n"
+    lines = send("a", "value a #N/A\n").lines()
+    expect lines.size == 3 and lines[2] == "bye bad_line"
+    expect lines[..2].sorted()
+      == ["failed a bad_line evaluations=0", "failed b bad_line evaluations=0"]
+  })
+}
+
+test "a cell's error at the rounded input leaves the answer in full, and a cancel leaves none"
+    with scenarios {
+  is_canceled = each(false, true)
+  with_server(() => {
+    first = ticket_for("a", "seek a target=0 start=1.005 low=0 high=9 decimals=2", "1.005")
+    second = ticket_for("a", "value a {first} 0", "1.01")
+    if is_canceled {
+      expect send("a", "cancel a\n") == "failed a canceled evaluations=1\n"
+    } else {
+      expect send("a", "value a {second} #N/A\n")
+        == "found a input=1.005 value=0 evaluations=2 rounded=no\n"
+    }
+  })
+}
+
 test "callers that use the same name at the same time have their own searches" with scenarios {
   with_server(() => {
     endings = simulate(only: [], () => tasks.map_index(3, i => {
