@@ -56,6 +56,50 @@ test "a result is a number or an error" {
     is none
 }
 
+// What a cell may show. Only `number` is one.
+type Word = number(i32) | known(CellText) | other(Text)
+
+table CellText | text: Str {
+  division     | "#DIV/0!"
+  russian      | "#ЗНАЧ!"
+  thousands    | "1,200.50"
+  comma        | "1,5"
+  no_break     | "1\u{a0}200"
+  money        | "$5"
+  percent      | "5%"
+  bracketed    | "(5)"
+  date         | "2027-01-09"
+  dash         | "-"
+  truth        | "TRUE"
+  request      | "ping"
+}
+
+test "whatever follows a ticket makes a result, which has a value only if it's one number" (
+  is_error: Bool,
+  ticket: u32,
+  words: List<Word>,
+) {
+  var line = "{if is_error { "error" } else { "value" }} a/b {ticket}"
+  for word in words {
+    line.add(match word {
+      :number(number) => " {number}"
+      :known(cell) => " {cell.text}"
+      :other(text) => " #{text}"
+    })
+  }
+
+  value: F64? = if not is_error and words is [:number(number)] { F64(number) } else { none }
+  expect parse_request(line) == :result("a/b", ticket, value)
+}
+
+test "a result needs a valid name and a ticket, and has to be UTF-8" {
+  verb = each("value", "error")
+  expect parse_request(
+    "{verb} {each("a", "a #N/A", "a x 1", "a 1.5 1", "a 7#N/A", "a//b 7 1", "é 7 #N/A")}"
+  ) is none
+  expect parse_request(concat(["{verb} a 7 #", [0xff]])) is none
+}
+
 test "the caller reads exactly the input that the search chose" (bits: u64) {
   input = F64.from_bits(bits)
   if not input.is_finite() { return }
