@@ -12,6 +12,7 @@
 6. A late or repeated result is never taken for the result of another evaluation, whichever connection I send it on. README.md gives the chance that's left.
 7. With `rounded=yes`, the input has at most the decimal places that I asked for.
 8. Asking for `decimals` never turns an answer into a diagnosis, or changes a diagnosis.
+9. A result that isn't a number is never an answer, and affects only its own search and those nested in it.
 
 ## Other rules
 - A search with no answer uses all its evaluations, unless it has tried every allowed input or ends in `between_steps`. A caller that wants a quicker no asks for fewer.
@@ -22,7 +23,7 @@
 - A multiple of the step is rounded to a float before it's compared with the limits, so `high=0.3 step=0.1` allows 0.3. A step that's larger than both limits' sizes is fine, and allows at most zero.
 - The tolerance is an absolute amount of the result, and is tested in 64-bit floats, as `abs(value - target) <= tolerance`. Results on opposite sides of the target are compared for nearness in the same way, and those on one side exactly. In a tie, a diagnosis takes the lowest input.
 - One evaluation has no time limit. A search stays open as long as its connection does.
-- A line that isn't a request closes the connection. That includes an empty line, an unknown or repeated term, and a name that has an empty part or is too long, even if it's a nested search's.
+- A line that isn't a request closes the connection. That includes an empty line, an unknown or repeated term, and a name that has an empty part or is too long, even if it's a nested search's. It also includes a result whose ticket isn't a 64-bit whole number with white space or the line's end after it.
 - A shutdown ends open searches at once, and doesn't wait for them to finish. Requests that it hasn't handled by then get no reply. A caller that has stopped reading delays it by at most four seconds, and may find its last line cut off.
 - A last line with no newline isn't a request, since it may have been cut off.
 - No diagnosis can be sent if the connection is reset, or is ended because the caller has stopped reading or the server is out of memory.

@@ -59,10 +59,12 @@ Each message is a line of words, of at most 2,048 bytes. Numbers are 64-bit floa
 | The caller sends | To |
 |-|-|
 | `seek NAME target=T start=S low=L high=H` | Start a search from S, among the inputs from L to H inclusive. It may add `tolerance=E`, how far a result may be from T (1e-6 by default), `evaluations=N`, from 1 to 1,000 (200 by default), and `step=D`, `prefer=lowest` or `prefer=highest`, and `decimals=D`, which are described below. The terms come in any order. |
-| `value NAME TICKET Y` | Give the result of a `try`. `nan` and `inf` count as errors, and so does a number that's too large for a float. |
-| `error NAME TICKET` | Say that the formula failed at that input. This uses up an evaluation too. |
+| `value NAME TICKET Y` | Give the result of a `try`. `nan` and `inf` count as errors, and so does a number that's too large for a float, or anything but exactly one number after the ticket. |
+| `error NAME TICKET` | Say that the formula failed at that input. This uses up an evaluation too. Any text after the ticket is passed over. |
 | `cancel NAME` | End a search. |
 | `ping` | Get `pong`. A connection is closed after ten silent minutes. |
+
+So a cell's `#DIV/0!`, or an empty cell, is just one error in its own search. **So is a formatted number, such as `1,200.50`, `$5` or `5%`,** and nothing warns you of it. Send the cell's plain value. A result that's too long, isn't UTF-8, or lacks a valid name or a ticket is a bad line, which closes the connection.
 
 Each request gets one reply, at once and in order. A connection may have 1,000 searches open, and answer them in any order.
 
@@ -168,7 +170,7 @@ Parsing a line can't panic either.
 - That rounding picks the nearest decimal, with a half going away from zero, and that the float nearest it is printed with no more places.
 - That `decimals` changes none of the tries before an answer, and so no diagnosis.
 - That a tie goes to the lower input, for the first try and in a diagnosis.
-- What a line is parsed as, the default tolerance and count, the words and numbers of each reply, and which flaw is named when terms are impossible.
+- What a line is parsed as, which includes that a result that isn't one number is an error. Also the default tolerance and count, the words and numbers of each reply, and which flaw is named when terms are impossible.
 - Sending, and all that closes a connection: a bad line, a timeout, a disconnect, a shutdown, and a caller that stops reading. That includes whether the closing endings are sent, and the cause that they give.
 - That a ticket from another connection, or from before a restart, is `ignored`, and that tickets keep to 15 digits.
 - That a full server says `bye server_full` at once, and goes on serving those who are connected. test/full.py fills the built server.

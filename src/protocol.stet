@@ -38,9 +38,11 @@ pub fn parse_request(line: [u8]) -> Request? {
   words = (try line.utf8()).words().list()
   match words {
     ["seek", name, ..] => :seek(try parse_name(name), try parse_terms(words[2..]))
-    ["value", name, ticket, value] =>
-      :result(try parse_name(name), try ticket.to_int(), try parse_number(value))
-    ["error", name, ticket] => :result(try parse_name(name), try ticket.to_int(), none)
+    ["value" | "error", name, ticket, ..] => {
+      // A cell may show anything, so all but one number is that evaluation's error.
+      value = if words is ["value", _, _, word] { parse_number(word) } else { none }
+      :result(try parse_name(name), try ticket.to_int(), value)
+    }
     ["cancel", name] => :cancel(try parse_name(name))
     ["ping"] => :ping
     else => none
@@ -52,8 +54,8 @@ fn parse_name(word: Str) -> Text? {
   if word.split('/').any(part => part.is_empty()) { none } else { word }
 }
 
-// A number that's too large for a float is an infinity, so that an overflow in one formula doesn't
-// close the connection on every search.
+// A number that's too large for a float is an infinity, so that an overflow in one call's terms
+// doesn't close the connection on every search.
 fn parse_number(word: Str) -> F64? {
   word.parse_float() catch error {
     match error {

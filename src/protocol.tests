@@ -52,8 +52,8 @@ test "a result is a number or an error" {
   expect parse_request("value a 7 -1.5e3") == :result("a", 7, -1500.0)
   expect parse_request("value a 7 Infinity") == :result("a", 7, F64.infinity())
   expect parse_request("error a 7") == :result("a", 7, none)
-  expect parse_request(each("value a 7", "value a 7 1,5", "value a x 1", "error a", "cancel", ""))
-    is none
+  expect parse_request(each("value a 7", "value a 7 1,5")) == :result("a", 7, none)
+  expect parse_request(each("value a x 1", "error a", "cancel", "")) is none
 }
 
 // What a cell may show. Only `number` is one.
