@@ -182,6 +182,23 @@ test "a nested search that holds an answer is abandoned with its evaluation" {
 
 fn margin(price: F64) -> F64 { -(price - 12.0) * (price - 48.0) }
 
+// Returns the input in a `found` line.
+fn input_found(line: Str) -> F64 {
+  ["found", _, input, ..] = line.words().list() else panic("no answer: {line}")
+  input.trim_prefix("input=").to_float() else panic("not a number")
+}
+
+test "a start that's almost zero finds the price that zero does" {
+  start = each("0", "1e-99", "1e-300")
+  price = input_found(ending("target=0 start={start} low=0 high=1e6", margin))
+  expect (price - 12.0).abs() <= 1e-7 or (price - 48.0).abs() <= 1e-7
+}
+
+test "a start that's almost zero soon finds an answer that's as small" {
+  (tries, line) = play("target=0 start=1e-99 low=0 high=1e6", x => x * 1e99 - 3.0)
+  expect line.starts_with("found ") and tries.size <= 20
+}
+
 test "a price and a rate lose their stray digits" {
   price = "target=0 start=28 low=0 high=1000"
   (tries, line) = play(price, margin)
