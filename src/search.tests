@@ -317,6 +317,41 @@ test "a window with no slope to lead to it is found" {
   expect_root(unlimited, 6.0, 200, x => if 5.0 < x < 7.0 { x - 6.0 } else { error })
 }
 
+// Returns a number between the two, with each order of magnitude as likely as any other.
+fn draw(edit rng: random.Rng, low: F64, high: F64) -> F64 {
+  (low.ln() + rng.float() * (high.ln() - low.ln())).exp()
+}
+
+// Expects an answer to the call, and to its mirror image.
+fn expect_found_both_ways(terms: Terms, formula: fn(F64) -> F64) {
+  expect run(terms, formula).end is :found(_)
+  mirrored = Terms { ..terms, start: -terms.start, low: -terms.high, high: -terms.low }
+  expect run(mirrored, x => formula(-x)).end is :found(_)
+}
+
+type EasyShape = line | two_roots | touching | bump | island
+
+// Each is zero at an input from half of `size` to twice it.
+fn easy_formula(shape: EasyShape, size: F64, x: F64) -> F64 {
+  share = x / size
+  match shape {
+    :line => share - 1.0
+    :two_roots => -(share - 0.5) * (share - 2.0)
+    :touching => (share - 1.0).powi(2)
+    :bump => (-(share - 1.0).powi(2) * 50.0).exp() - 0.5
+    :island => if 0.3 < share < 3.0 { share - 1.0 } else { error }
+  }
+}
+
+test "from a start that's almost zero, an easy answer is found, whether it's ordinary or as small" {
+  var rng = random.new(each(0..60))
+  (shape, is_tiny) = (each(EasyShape.all), each(false, true))
+  start = draw(edit rng, 1e-300, 1e-7)
+  size = draw(edit rng, 1.0, 100.0) * (if is_tiny { start } else { 1.0 })
+  terms = Terms { ..usual, start, low: if rng.below(2) == 0 { 0.0 } else { -1e6 } }
+  expect_found_both_ways(terms, x => easy_formula(shape, size, x))
+}
+
 test "a formula that fails a third of the time is still solved" {
   var rng = random.new(each(0..50))
   expect_root(usual, 20.0, 150, x => if rng.below(3) == 0 { error } else { x.powi(3) - 8000.0 })
