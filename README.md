@@ -4,6 +4,8 @@ A TCP server that finds the input that gives a wanted result, such as the price 
 
 A search widens from its start until it traps a crossing of the target, and then closes in. It steps around errors, and looks elsewhere if a crossing turns out to be a jump. If widening traps nothing, it explores between the inputs that it has tried. It ends with an answer or a diagnosis.
 
+The start's size is taken as a guess at the formula's scale. But if it's almost zero, which usually means under 1e-6, exploring also tries inputs of an everyday size, from a tenth to about a million.
+
     stet release
     out/main --listen 127.0.0.1:9000
 

@@ -16,6 +16,10 @@ pub fn next_input(goal: Goal, samples: [Sample]) -> F64? {
   // Every other turn follows a lead. The rest cover the range, in case the leads are all false.
   turn = samples.size
   if turn % 2 == 0 and follow_dip(goal, samples) is some(input) { return input }
+
+  // These tries take the widest gaps' turns and not the start's, since the answer may really be
+  // tiny.
+  if turn % 4 < 2 and widening.next_from_zero(goal, samples) is some(input) { return input }
   best_gap(goal, samples, gap => if turn % 4 < 2 {
     gap.width()
   } else {

@@ -3,9 +3,13 @@ import ./between
 import ./goal { Goal }
 import ./samples { Sample, are_in_order, are_within, is_available }
 
+const doublings_from_zero = 24  // from a tenth to about a million
+
 // Returns the distance of the first step, which is also the best guess at the formula's scale.
-pub fn first_step(goal: Goal) -> F64 {
-  size = if goal.start == 0.0 { 1.0 } else { goal.start.abs() }
+pub fn first_step(goal: Goal) -> F64 { step_from(goal, goal.start) }
+
+fn step_from(goal: Goal, start: F64) -> F64 {
+  size = if start == 0.0 { 1.0 } else { start.abs() }
   least = goal.grid?.step() else F64.smallest_normal()
   max(min(size / 10.0, goal.high / 16.0 - goal.low / 16.0), least)
 }
@@ -48,6 +52,28 @@ pub fn below(goal: Goal, lowest: F64) -> F64? {
 
   if lowest == goal.low { return none }
   inside(goal, goal.low, lowest, goal.start - next_reach(goal, goal.start - lowest)) else goal.low
+}
+
+// A start that's almost zero may show the formula's scale, or be what rounding left of a zero.
+// Widening from it leaps over the inputs of an everyday size, so this returns the next of those,
+// doubling out from zero on both sides. It returns none for any other start.
+pub fn next_from_zero(goal: Goal, samples: [Sample]) -> F64? {
+  claim if result is some(input) { is_available(goal, samples, input) }
+
+  var reach = step_from(goal, 0.0)
+  if first_step(goal) >= reach / 1e6 or goal.low == goal.high { return none }
+  for _ in 0..doublings_from_zero {
+    for guess in [reach, -reach] {
+      if inside(goal, goal.low, goal.high, guess) is some(input)
+          and samples.all(sample => sample.input != input) {
+        return input
+      }
+    }
+
+    reach *= 2.0
+  }
+
+  none
 }
 
 // Returns an allowed input near the guess, if that lies between the two.
