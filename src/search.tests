@@ -352,6 +352,34 @@ test "from a start that's almost zero, an easy answer is found, whether it's ord
   expect_found_both_ways(terms, x => easy_formula(shape, size, x))
 }
 
+// Returns terms with an everyday start, limits of many sizes, and perhaps a step of a cent.
+fn everyday_terms(edit rng: random.Rng) -> Terms {
+  high = 10.0.powi(6 + rng.below(7))
+  Terms {
+    ..usual,
+    start: if rng.below(4) == 0 { 0.0 } else { draw(edit rng, 0.1, 1e5) },
+    low: if rng.below(2) == 0 { 0.0 } else { -high },
+    high,
+    tolerance: 1e-6,
+    step: if rng.below(2) == 0 { 0.01 } else { none },
+  }
+}
+
+test "a slope between flat ground and errors or a cliff is found, on either side" (seed: u64) {
+  var rng = random.new(seed)
+  foot = draw(edit rng, 10.0, 1e5)
+  length = foot * draw(edit rng, 0.01, 4.0)
+  root = (foot + length * (0.1 + rng.float() * 0.8)).round_to(2)
+  rate = draw(edit rng, 0.1, 100.0) * F64(rng.below(2) * 2 - 1)
+  beyond = if rng.below(2) == 0 { error } else { -rate }
+  terms = Terms { ..everyday_terms(edit rng), target: rate * (root - foot) }
+  expect_found_both_ways(terms, x => if x > foot + length {
+    beyond
+  } else {
+    rate * max(0.0, x - foot)
+  })
+}
+
 test "a formula that fails a third of the time is still solved" {
   var rng = random.new(each(0..50))
   expect_root(usual, 20.0, 150, x => if rng.below(3) == 0 { error } else { x.powi(3) - 8000.0 })
