@@ -1,3 +1,4 @@
+import ./decimals { round }
 import ./protocol
 
 const terms = "target=5 start=10 low=0 high=100"
@@ -218,6 +219,22 @@ test "overtime and tax are solved, whichever side their errors are on" {
   expect (hours - way * 50.0).abs() <= 1e-7
   income = input_found(ending("target=3000 {from_one(way, 1e7)}", x => tax(way * x)))
   expect (income - way * 27_570.0).abs() <= 1e-5
+}
+
+test "a check cell that rounds its input is followed down to zero" {
+  way = each(1.0, -1.0)
+  call = "target=0 {from_one(way, 10_000.0)}"
+  line = ending(call, x => (round(way * x, 2) - 19.99).abs())
+  expect round(input_found(line), 2) == way * 19.99 and line.contains(" value=0 ")
+
+  missed = ending(call, x => (round(way * x, 2) - 19.995).abs())
+  expect missed.starts_with("failed a no_crossing ") and missed.ends_with(" evaluations=200\n")
+}
+
+test "a count that fills a given number of boxes is found" {
+  line = ending("target=0 start=100 low=0 high=1e6 step=1", x => ((x / 12.0).ceil() - 68.0).abs())
+  count = input_found(line)
+  expect 805.0 <= count <= 816.0 and count == count.round() and line.contains(" value=0 ")
 }
 
 test "a price and a rate lose their stray digits" {
