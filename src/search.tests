@@ -380,6 +380,39 @@ test "a slope between flat ground and errors or a cliff is found, on either side
   })
 }
 
+test "stairs that lead down to the target from both sides are followed to the bottom" (seed: u64) {
+  var rng = random.new(seed)
+  tread = draw(edit rng, 0.02, 100.0)
+  bottom = draw(edit rng, 1.0, 5000.0).floor()
+  power = draw(edit rng, 0.5, 3.0)
+
+  // If the two sides are alike, stairs that face each other give equal results.
+  tilt = if rng.below(2) == 0 { 1.0 } else { draw(edit rng, 0.01, 100.0) }
+  sign = F64(rng.below(2) * 2 - 1)
+  expect_found_both_ways(everyday_terms(edit rng), x => {
+    stairs = (x / tread).floor() - bottom
+    sign * stairs.abs().pow(power) * (if stairs > 0.0 { tilt } else { 1.0 })
+  })
+}
+
+test "the lowest of a few tiers is found, though the last tier runs to the limit" {
+  var rng = random.new(each(0..100))
+  from = draw(edit rng, 5.0, 5000.0)
+  to = from * draw(edit rng, 1.3, 2.0)
+  breaks = [from / draw(edit rng, 1.1, 3.0), to * draw(edit rng, 1.1, 3.0)]
+  expect_found_both_ways(Terms { ..usual, low: 0.0, high: 1e9 }, x => {
+    if from <= x <= to {
+      0.0
+    } else if x < breaks[0] {
+      3.0
+    } else if x > breaks[1] {
+      2.0
+    } else {
+      1.0
+    }
+  })
+}
+
 test "a formula that fails a third of the time is still solved" {
   var rng = random.new(each(0..50))
   expect_root(usual, 20.0, 150, x => if rng.below(3) == 0 { error } else { x.powi(3) - 8000.0 })
