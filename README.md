@@ -2,7 +2,7 @@
 
 A TCP server that finds the input that gives a wanted result, such as the price that breaks even. The formula stays with the caller: the server sends inputs to try, and the caller sends back their results.
 
-A search widens from its start until it traps a crossing of the target, and then closes in. It steps around errors, and looks elsewhere if a crossing turns out to be a jump. If widening traps nothing, it explores between the inputs that it has tried. It ends with an answer or a diagnosis.
+A search widens from its start until it traps a crossing of the target, and then closes in. It steps around errors, and looks elsewhere if a crossing turns out to be a jump. If widening traps nothing, it explores between the inputs that it has tried, and follows any slope or stairs toward the target. It ends with an answer or a diagnosis.
 
 The start's size is taken as a guess at the formula's scale. But if it's almost zero, which usually means under 1e-6, exploring also tries inputs of an everyday size, from a tenth to about a million.
 
@@ -167,7 +167,11 @@ These hold for every request, from the moment that it has been parsed until its 
 Parsing a line can't panic either.
 
 ## What's only tested
-- That a search finds an answer, and how soon. No method can promise that for every formula. It may miss a narrow peak with no slope leading to it, a small island of values among errors, or an answer among several jumps or poles. Even after `between_steps`, there may be an answer elsewhere. Smooth formulas usually take 5 to 20 evaluations. That 200 are enough with a step is tested on random formulas, and on one that's made to stall the search.
+- That a search finds an answer, and how soon. Smooth formulas usually take 5 to 20 evaluations, and more from a start that's almost zero. A slope between flat ground and errors is found on either side, and stairs that lead down to the target from both sides, as in `abs(round(x, 2) - 19.99)`, are followed to the bottom. That 200 are enough with a step is tested on random formulas, and on one that's made to stall the search. But no method can promise an answer for every formula, and even after `between_steps` there may be one elsewhere. A search may miss:
+  - a narrow peak with no slope leading to it, or a small island of values among errors
+  - an answer among several jumps or poles
+  - a bottom stair that's much narrower than the stairs beside it, say a tenth as wide, or is a single input, as in `ceil(abs(x - 20.3))`
+  - the bottom of one valley, while another that has no answer comes nearer the target.
 - That a step's multiples are the floats nearest the exact decimal products, and which steps are too fine.
 - That rounding picks the nearest decimal, with a half going away from zero, and that the float nearest it is printed with no more places.
 - That `decimals` changes none of the tries before an answer, and so no diagnosis.

@@ -23,42 +23,71 @@ pub fn next_input(goal: Goal, samples: [Sample]) -> F64? {
   best_gap(goal, samples, gap => if turn % 4 < 2 {
     gap.width()
   } else {
-    width_near_start(goal, gap)
+    width_near_start(goal, gap, widening.first_step(goal))
   })?.middle(goal)
 }
 
 // Returns a gap's width as a share of its distance from the start, with a bias toward near gaps.
 // Without this measure, wide limits would leave no tries for the inputs that the caller expects.
-fn width_near_start(goal: Goal, gap: Gap) -> F64 {
-  step = widening.first_step(goal)
-  distance = max(max(gap.high - goal.start, goal.start - gap.low), step)
+// All gaps within `reach` of the start count as equally near.
+fn width_near_start(goal: Goal, gap: Gap, reach: F64) -> F64 {
+  distance = max(max(gap.high - goal.start, goal.start - gap.low), reach)
   if distance.is_finite() {
-    gap.width() / distance / (1.0 + distance.ln() - step.ln())
+    gap.width() / distance / (1.0 + distance.ln() - reach.ln())
   } else {
     0.0
   }
 }
 
-// A sample that's nearer the target than its neighbors, and the wider of the gaps beside it. The
-// formula may turn around there, or go on to meet the target just before it begins to fail.
-data Dip { at: Int, gap: Gap }
+// A run of level samples, often just one, that's nearer the target than those on both sides of it.
+// The formula may turn around there, or go on to meet the target just before it begins to fail. If
+// it has stairs, a lower one may lie at either end of the run, or inside it.
+data Dip {
+  first: Int,
+  last: Int,
+  edge: Gap?,  // the wider of the gaps at its ends, unless both are empty
+}
 
-fn dip_at(goal: Goal, samples: [Sample], at: Int) -> Dip? {
+spec fn Dip.fits(self, goal: Goal, samples: [Sample]) -> Bool {
+  0 <= @first <= @last < samples.size
+    and if @edge is some(gap) { is_vacant(goal, samples, gap) } else { true }
+}
+
+// Returns none if this run of level samples isn't a dip, or has nothing left to try.
+fn dip_at(goal: Goal, samples: [Sample], first: Int, last: Int) -> Dip? {
+  proved require are_within(samples, goal), are_in_order(samples), 0 <= first <= last < samples.size
+  claim if result is some(dip) { dip.fits(goal, samples) }
+
+  // Ground that's level from one limit to the other leads nowhere.
+  if first == 0 and last == samples.size - 1 { return none }
+  (left, right) = (samples[first], samples[last])
+  before = samples.get(first - 1) else Sample { ..left, value: none }
+  after = samples.get(last + 1) else Sample { ..right, value: none }
+  if not (left.is_nearer(before, goal) and right.is_nearer(after, goal)) { return none }
+
+  edge = wider(
+    goal,
+    Gap { low: before.input, high: left.input },
+    Gap { low: right.input, high: after.input },
+  )
+  if edge is none and best_gap(goal, samples[first..last + 1], _ => 0.0) is none { return none }
+  Dip { first, last, edge }
+}
+
+fn find_dips(goal: Goal, samples: [Sample]) -> List<Dip> {
   proved require are_within(samples, goal), are_in_order(samples)
-  claim if result is some(dip) { dip.at == at and is_vacant(goal, samples, dip.gap) }
+  claim every dip in result { dip.fits(goal, samples) }
 
-  here = samples[at]
-  before = samples.get(at - 1) else Sample { ..here, value: none }
-  after = samples.get(at + 1) else Sample { ..here, value: none }
-  if not here.is_nearer(before, goal) or after.is_nearer(here, goal) { return none }
-  Dip {
-    at,
-    gap: try wider(
-      goal,
-      Gap { low: before.input, high: here.input },
-      Gap { low: here.input, high: after.input },
-    ),
+  var dips = List<Dip>(), first = 0
+  for last, sample in samples {
+    invariant 0 <= first <= last and every dip in dips { dip.fits(goal, samples) }
+
+    if samples.get(last + 1) is some(next) and sample.is_level_with(next, goal) { continue }
+    if dip_at(goal, samples, first, last) is some(dip) { dips.push(dip) }
+    first = last + 1
   }
+
+  dips
 }
 
 // Every dip gets a rough look before the nearest one is followed all the way down.
@@ -66,23 +95,39 @@ fn follow_dip(goal: Goal, samples: [Sample]) -> F64? {
   proved require are_within(samples, goal), are_in_order(samples)
   claim if result is some(input) { is_available(goal, samples, input) }
 
-  var dips = List<Dip>()
-  for at in 0..samples.size {
-    invariant every dip in dips {
-      0 <= dip.at < samples.size and is_vacant(goal, samples, dip.gap)
-    }
+  dips = find_dips(goal, samples)
+  scale = widening.first_step(goal)
+  rough = dips.filter(dip => dip.edge is some(gap) and not gap.is_narrow(scale))
+  leads = if rough.is_empty() { dips } else { rough }
+  best = leads[try find_nearest(goal, leads.map(dip => samples[dip.first]))]
 
-    if dip_at(goal, samples, at) is some(dip) { dips.push(dip) }
+  // Half of the turns narrow the dip's edges, however wide it is.
+  if samples.size % 4 != 0 and best.edge is some(gap) {
+    return between.split(goal.grid, gap.low, gap.high, scale)
   }
 
-  scale = widening.first_step(goal)
-  rough = dips.filter(dip => not dip.gap.is_narrow(scale))
-  leads = if rough.is_empty() { dips } else { rough }
-  best = leads[try find_nearest(goal, leads.map(dip => samples[dip.at]))]
+  // The rest look for its bottom. A parabola is quick on a smooth curve but can stall on others.
+  if best.first == best.last and turning_point(goal, samples, best.first) is some(input) {
+    return input
+  }
 
-  // A parabola is quick on a smooth curve but can stall on others, so it gets half of the turns.
-  if samples.size % 4 == 0 and turning_point(goal, samples, best.at) is some(input) { return input }
-  between.split(goal.grid, best.gap.low, best.gap.high, scale)
+  gap = try widest_gap(goal, samples, best)
+  between.split(goal.grid, gap.low, gap.high, scale)
+}
+
+// Returns the widest gap in a dip or at its ends. Those beyond its edge count for less the farther
+// out they are, or a last stair that runs to the limit would take every try.
+fn widest_gap(goal: Goal, samples: [Sample], dip: Dip) -> Gap? {
+  proved require are_within(samples, goal), are_in_order(samples), dip.fits(goal, samples)
+  claim if result is some(gap) { is_vacant(goal, samples, gap) }
+
+  var reach = widening.first_step(goal)
+  if dip.edge is some(edge) {
+    reach = max(reach, (edge.low / 2.0 + edge.high / 2.0 - goal.start).abs())
+  }
+
+  around = samples[max(dip.first - 1, 0)..min(dip.last + 2, samples.size)]
+  best_gap(goal, around, gap => width_near_start(goal, gap, reach))
 }
 
 // Returns where a parabola through a dip and its neighbors turns around, if that's a new input.

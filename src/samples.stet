@@ -25,6 +25,10 @@ pub fn Sample.is_nearer(self, other: Sample, goal: Goal) -> Bool {
   @miss(goal) < other.miss(goal) or far < near < goal.target or goal.target < near < far
 }
 
+pub fn Sample.is_level_with(self, other: Sample, goal: Goal) -> Bool {
+  not @is_nearer(other, goal) and not other.is_nearer(self, goal)
+}
+
 // Returns the position of the candidate that's nearest the target, or of the first in a tie.
 pub fn find_nearest(goal: Goal, candidates: [Sample]) -> Int? {
   claim if result is some(best) {
