@@ -1,7 +1,7 @@
 # Notes
 
 ## Open questions about the spec
-- Should a search with `decimals` give its unrounded answer if it's stopped while I evaluate the rounded input? For now it ends in `canceled`, `abandoned` or the connection's cause, as a search with `prefer` does when it holds an answer. So rule 8 is taken to be about the diagnoses that a search reaches from my results.
+None.
 
 ## Rules that must always hold
 1. An answer is an input that I evaluated for that search, and the result that I gave was within my tolerance. A jump across the target is never an answer.
@@ -11,7 +11,7 @@
 5. Every search ends once, with an answer or a true diagnosis. `between_steps` and `settled=yes` are true of the results that I gave.
 6. A late or repeated result is never taken for the result of another evaluation, whichever connection I send it on. README.md gives the chance that's left.
 7. With `rounded=yes`, the input has at most the decimal places that I asked for.
-8. Asking for `decimals` never turns an answer into a diagnosis, or changes a diagnosis.
+8. Asking for `decimals` never turns an answer into a diagnosis, or changes a diagnosis. This is about the diagnoses that come from my results: a search that's stopped during the try of its rounded input gives no answer.
 9. A result that isn't a number is never an answer, and affects only its own search and those nested in it.
 
 ## Other rules
