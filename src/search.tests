@@ -322,11 +322,14 @@ fn draw(edit rng: random.Rng, low: F64, high: F64) -> F64 {
   (low.ln() + rng.float() * (high.ln() - low.ln())).exp()
 }
 
-// Expects an answer to the call, and to its mirror image.
-fn expect_found_both_ways(terms: Terms, formula: fn(F64) -> F64) {
-  expect run(terms, formula).end is :found(_)
+// Returns how the call ends, and how its mirror image does.
+fn ends_both_ways(terms: Terms, formula: fn(F64) -> F64) -> [Step; 2] {
   mirrored = Terms { ..terms, start: -terms.start, low: -terms.high, high: -terms.low }
-  expect run(mirrored, x => formula(-x)).end is :found(_)
+  [run(terms, formula).end, run(mirrored, x => formula(-x)).end]
+}
+
+fn expect_found_both_ways(terms: Terms, formula: fn(F64) -> F64) {
+  for end in ends_both_ways(terms, formula) { expect end is :found(_) }
 }
 
 type EasyShape = line | two_roots | touching | bump | island
@@ -373,11 +376,15 @@ test "a slope between flat ground and errors or a cliff is found, on either side
   rate = draw(edit rng, 0.1, 100.0) * F64(rng.below(2) * 2 - 1)
   beyond = if rng.below(2) == 0 { error } else { -rate }
   terms = Terms { ..everyday_terms(edit rng), target: rate * (root - foot) }
-  expect_found_both_ways(terms, x => if x > foot + length {
-    beyond
-  } else {
-    rate * max(0.0, x - foot)
-  })
+  top = foot + length
+  for end in ends_both_ways(terms, x => if x > top { beyond } else { rate * max(0.0, x - foot) }) {
+    // A cliff crosses the target too, and a search with a step has to end if it tries both sides.
+    if end is :failed(Diagnosis { reason: :between_steps(from, to), .. }) {
+      expect (from.input.abs() > top) != (to.input.abs() > top)
+    } else {
+      expect end is :found(_)
+    }
+  }
 }
 
 test "stairs that lead down to the target from both sides are followed to the bottom" (seed: u64) {
