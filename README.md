@@ -178,7 +178,7 @@ Parsing a line can't panic either.
 - That a tie goes to the lower input, for the first try and in a diagnosis.
 - What a line is parsed as, which includes that a result that isn't one number is an error. Also the default tolerance and count, the words and numbers of each reply, and which flaw is named when terms are impossible.
 - Sending, and all that closes a connection: a bad line, a timeout, a disconnect, a shutdown, and a caller that stops reading. That includes whether the closing endings are sent, and the cause that they give.
-- That a ticket from another connection, or from before a restart, is `ignored`, and that tickets keep to 15 digits.
+- That a ticket from another connection, or from before a restart, is `ignored`, and that tickets keep to 15 digits. test/restart.py restarts the built server.
 - That a full server says `bye server_full` at once, and goes on serving those who are connected. test/full.py fills the built server.
 - The largest sizes, over real sockets, in test/load.py. slow/quotas.py, which is run by hand, fills every quota of a connection at once.
 

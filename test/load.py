@@ -115,6 +115,19 @@ def longest_searches_are_rounded_on_their_last_evaluation():
         assert " ".join(ending) == f"found s{i} {expected}", (reply, ending)
 
 
+def check_cells_are_solved_despite_the_longest_errors():
+    """Each starts from almost zero, and its first result is a cell's error that fills a whole line."""
+    caller = Caller()
+    bottoms = {f"s{i}": (1999 + 731 * i) / 100 for i in range(1000)}
+    replies = caller.ask_all([f"seek {name} target=0 start=1e-300 low=0 high=1e308" for name in bottoms])
+    replies = caller.ask_all([f"value {name} {ticket} #N/A ".ljust(2048, "0") for _, name, ticket, _ in replies])
+    while replies:
+        for word, name, *rest in (reply for reply in replies if reply[0] != "try"):
+            assert word == "found" and round(float(rest[0].removeprefix("input=")), 2) == bottoms[name], rest
+        tries = [reply for reply in replies if reply[0] == "try"]
+        replies = caller.ask_all([f"value {name} {ticket} {abs(round(float(x), 2) - bottoms[name])}" for _, name, ticket, x in tries])
+
+
 def deepest_stacks_end_with_diagnoses():
     caller = Caller()
     terms = "target=0 start=1 low=0 high=2"
@@ -145,6 +158,7 @@ try:
     longest_searches_in_cents_fill_a_connection()
     answers_are_settled_among_the_most_steps()
     longest_searches_are_rounded_on_their_last_evaluation()
+    check_cells_are_solved_despite_the_longest_errors()
     deepest_stacks_end_with_diagnoses()
     shutdown_gives_a_diagnosis(server)
 finally:
