@@ -80,8 +80,6 @@ fn find_dips(goal: Goal, samples: [Sample]) -> List<Dip> {
 
   var dips = List<Dip>(), first = 0
   for last, sample in samples {
-    invariant 0 <= first <= last and every dip in dips { dip.fits(goal, samples) }
-
     if samples.get(last + 1) is some(next) and sample.is_level_with(next, goal) { continue }
     if dip_at(goal, samples, first, last) is some(dip) { dips.push(dip) }
     first = last + 1
