@@ -3,38 +3,27 @@
 
 It takes about six minutes. After `stet build`, run `PROGRAM=tmp/main PORT=9000 slow/quotas.py`.
 """
-import os
-import socket
-import subprocess
+import sys
+from pathlib import Path
 
-PORT = int(os.environ["PORT"])
+sys.path.insert(0, str(Path(__file__).resolve().parent.parent / "test"))
+from harness import Caller, is_try, running_server
+
 TERMS = "target=0 start=1 low=0 high=9 evaluations=1000"
 
 
 def every_quota_fits():
-    caller = socket.create_connection(("127.0.0.1", PORT), timeout=60)
-    lines = caller.makefile("r")
-
-    def expect_tries(requests):
-        caller.sendall("".join(request + "\n" for request in requests).encode())
-        replies = [lines.readline().split() for _ in requests]
-        assert all(reply[0] == "try" for reply in replies)
-        return replies
-
+    caller = Caller()
     for depth in range(16):
-        tries = expect_tries([f"seek {i:0994}{'/n' * depth} {TERMS}" for i in range(1000)])
+        tries = caller.ask_all([f"seek {i:0994}{'/n' * depth} {TERMS}" for i in range(1000)])
         for _ in range(999):
-            tries = expect_tries([f"error {name} {ticket}" for _, name, ticket, _ in tries])
+            tries = caller.answer(tries, lambda name, x: None)
+        assert all(map(is_try, tries))
 
-    caller.shutdown(socket.SHUT_WR)
-    *endings, last = lines
-    assert len(set(endings)) == 16000 and last == "bye disconnected\n"
-    assert all(ending.endswith(" disconnected evaluations=999\n") for ending in endings)
+    *endings, last = caller.hang_up()
+    assert len(set(endings)) == 16000 and last == "bye disconnected"
+    assert all(ending.endswith(" disconnected evaluations=999") for ending in endings)
 
 
-server = subprocess.Popen([os.environ["PROGRAM"], "--listen", f"127.0.0.1:{PORT}"], stdout=subprocess.PIPE)
-try:
-    assert server.stdout.readline().startswith(b"listening on")
+with running_server():
     every_quota_fits()
-finally:
-    server.kill()

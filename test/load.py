@@ -1,131 +1,109 @@
 #!/usr/bin/env python3
 """Runs the built server over real sockets, at the largest sizes that it allows."""
 import math
-import os
-import socket
-import subprocess
 from concurrent.futures import ThreadPoolExecutor
 from decimal import ROUND_HALF_UP, Decimal
 
-PORT = int(os.environ["PORT"])
-
-
-class Caller:
-    def __init__(self):
-        self.socket = socket.create_connection(("127.0.0.1", PORT), timeout=60)
-        self.lines = self.socket.makefile("r")
-
-    def send(self, lines):
-        self.socket.sendall("".join(line + "\n" for line in lines).encode())
-
-    def read(self):
-        return self.lines.readline().split()
-
-    def ask_all(self, lines):
-        """Sends all the lines before it reads any reply."""
-        self.send(lines)
-        return [self.read() for _ in lines]
-
-    def seek(self, name, terms, formula):
-        [reply] = self.ask_all([f"seek {name} {terms}"])
-        while reply[0] == "try":
-            [reply] = self.ask_all([f"value {name} {reply[2]} {formula(float(reply[3]))!r}"])
-        assert reply[0] == "found", reply
-        fields = dict(word.split("=") for word in reply[2:])
-        return float(fields["input"])
+from harness import Caller, input_found, is_try, running_server
 
 
 def many_callers_nest_at_once():
     def fourth_power(n):
         caller = Caller()
-        limits = "start=1 low=0 high=1e12"
 
-        def root(name, x):
-            return caller.seek(name, f"target={x!r} {limits} tolerance={1e-12 * (x + 1)!r}", lambda r: r * r)
+        def solve(name, terms, formula):
+            first = caller.ask(f"seek {name} {terms} start=1 low=0 high=1e12")
+            return input_found(caller.finish([first], lambda _, x: formula(float(x)))[name])
 
-        answer = caller.seek("a", f"target={n} {limits}", lambda x: root("a/b", root("a/b", x)))
+        def root(x):
+            return solve("a/b", f"target={x} tolerance={1e-12 * (x + 1)}", lambda r: r * r)
+
+        answer = solve("a", f"target={n}", lambda x: root(root(x)))
         assert math.isclose(answer, n**4, rel_tol=1e-5), (n, answer)
 
     with ThreadPoolExecutor(50) as pool:
         list(pool.map(fourth_power, range(2, 52)))
 
 
-def longest_searches_fill_a_connection():
+def fill_with_longest_searches(terms, formula):
+    """Returns the endings of a thousand searches, each of which has to make a thousand tries."""
     caller = Caller()
-    terms = "target=0 start=1 low=-1e308 high=1e308 evaluations=1000"
-    replies = caller.ask_all([f"seek s{i} {terms}" for i in range(1000)])
+    replies = caller.ask_all([f"seek s{i} {terms} evaluations=1000" for i in range(1000)])
     for _ in range(1000):
-        assert all(reply[0] == "try" and abs(float(reply[3])) <= 1e308 for reply in replies)
-        replies = caller.ask_all([f"value {name} {ticket} {2 + math.sin(float(x))!r}" for _, name, ticket, x in replies])
-    assert all(reply[2] == "no_crossing" and reply[-1] == "evaluations=1000" for reply in replies)
+        replies = caller.answer(replies, formula)
+    assert all(reply.startswith("failed ") and reply.endswith(" evaluations=1000") for reply in replies)
+    return replies
+
+
+def longest_searches_fill_a_connection():
+    def wave(_, x):
+        assert abs(float(x)) <= 1e308, x
+        return 2 + math.sin(float(x))
+
+    endings = fill_with_longest_searches("target=0 start=1 low=-1e308 high=1e308", wave)
+    assert all(ending.split()[2] == "no_crossing" for ending in endings)
 
 
 def longest_searches_in_cents_fill_a_connection():
     """Errors hide many crossings, so that none is between steps, and each is looked at every time."""
-    def result(x):
+    def stripes(_, x):
         assert abs(float(x)) <= 1e13 and len(x.partition(".")[2]) <= 2, x
         return [1, "nan", -1, "nan"][round(float(x) * 100) % 4]
 
-    caller = Caller()
-    terms = "target=0 start=1 low=-1e13 high=1e13 step=0.01 prefer=lowest evaluations=1000"
-    replies = caller.ask_all([f"seek s{i} {terms}" for i in range(1000)])
-    for _ in range(1000):
-        assert all(reply[0] == "try" for reply in replies)
-        replies = caller.ask_all([f"value {name} {ticket} {result(x)}" for _, name, ticket, x in replies])
-    assert all(reply[0] == "failed" and reply[-1] == "evaluations=1000" for reply in replies)
+    fill_with_longest_searches("target=0 start=1 low=-1e13 high=1e13 step=0.01 prefer=lowest", stripes)
 
 
 def answers_are_settled_among_the_most_steps():
     caller = Caller()
     terms = "target=0 start=1e15 low=-1e15 high=1e15 step=1 prefer=lowest"
     firsts = {f"s{i}": (i - 500) * 1_999_999_999_999 for i in range(1000)}
-    replies = caller.ask_all([f"seek {name} {terms}" for name in firsts])
-    while replies:
-        for _, name, *rest in (reply for reply in replies if reply[0] != "try"):
-            assert rest[:2] == [f"input={firsts[name]}", "value=0"] and rest[3] == "settled=yes", rest
-        tries = [reply for reply in replies if reply[0] == "try"]
-        replies = caller.ask_all([f"value {name} {ticket} {max(0, firsts[name] - int(x))}" for _, name, ticket, x in tries])
+    tries = caller.ask_all([f"seek {name} {terms}" for name in firsts])
+    endings = caller.finish(tries, lambda name, x: max(0, firsts[name] - int(x)))
+    for name, first in firsts.items():
+        ending = endings[name]
+        assert ending.startswith(f"found {name} input={first} value=0 ") and ending.endswith(" settled=yes"), ending
 
 
 def longest_searches_are_rounded_on_their_last_evaluation():
     """Each meets the target on its 999th evaluation. Python's decimals say what it rounds to."""
-    def answer_all(tries, value):
-        return caller.ask_all([f"value {name} {ticket} {value}" for _, name, ticket, _ in tries])
+    missed = set()
+
+    def miss(name, x):
+        missed.add((name, float(x)))
+        return 1
+
+    def meet(_name, _x):
+        return 0
 
     caller = Caller()
     terms = "target=0 low=-1e6 high=1e6 evaluations=1000"
-    replies = caller.ask_all([f"seek s{i} {terms} start={i / 7} decimals={i % 10}" for i in range(100)])
-    tried = [set() for _ in replies]
+    tries = caller.ask_all([f"seek s{i} {terms} start={i / 7} decimals={i % 10}" for i in range(100)])
     for _ in range(998):
-        for inputs, reply in zip(tried, replies):
-            inputs.add(float(reply[3]))
-        replies = answer_all(replies, 1)
+        tries = caller.answer(tries, miss)
 
-    for i, (reply, ending) in enumerate(zip(replies, answer_all(replies, 0))):
-        full = reply[3]
+    for i, (last_try, reply) in enumerate(zip(tries, caller.answer(tries, meet))):
+        full = last_try.split()[3]
         short = float(Decimal(full).quantize(Decimal(10) ** -(i % 10), ROUND_HALF_UP))
         if short == float(full):
             expected = f"input={full} value=0 evaluations=999 rounded=yes"
-        elif short in tried[i]:
+        elif (f"s{i}", short) in missed:
             expected = f"input={full} value=0 evaluations=999 rounded=no"
         else:
-            assert ending[0] == "try" and float(ending[3]) == short, (reply, ending)
-            expected = f"input={ending[3]} value=0 evaluations=1000 rounded=yes"
-            [ending] = answer_all([ending], 0)
-        assert " ".join(ending) == f"found s{i} {expected}", (reply, ending)
+            assert is_try(reply) and float(reply.split()[3]) == short, (last_try, reply)
+            expected = f"input={reply.split()[3]} value=0 evaluations=1000 rounded=yes"
+            [reply] = caller.answer([reply], meet)
+        assert reply == f"found s{i} {expected}", (last_try, reply)
 
 
 def check_cells_are_solved_despite_the_longest_errors():
     """Each starts from almost zero, and its first result is a cell's error that fills a whole line."""
     caller = Caller()
     bottoms = {f"s{i}": (1999 + 731 * i) / 100 for i in range(1000)}
-    replies = caller.ask_all([f"seek {name} target=0 start=1e-300 low=0 high=1e308" for name in bottoms])
-    replies = caller.ask_all([f"value {name} {ticket} #N/A ".ljust(2048, "0") for _, name, ticket, _ in replies])
-    while replies:
-        for word, name, *rest in (reply for reply in replies if reply[0] != "try"):
-            assert word == "found" and round(float(rest[0].removeprefix("input=")), 2) == bottoms[name], rest
-        tries = [reply for reply in replies if reply[0] == "try"]
-        replies = caller.ask_all([f"value {name} {ticket} {abs(round(float(x), 2) - bottoms[name])}" for _, name, ticket, x in tries])
+    tries = caller.ask_all([f"seek {name} target=0 start=1e-300 low=0 high=1e308" for name in bottoms])
+    errors = [f"value {name} {ticket} #N/A ".ljust(2048, "0") for _, name, ticket, _ in map(str.split, tries)]
+    endings = caller.finish(caller.ask_all(errors), lambda name, x: abs(round(float(x), 2) - bottoms[name]))
+    for name, bottom in bottoms.items():
+        assert round(input_found(endings[name]), 2) == bottom, endings[name]
 
 
 def deepest_stacks_end_with_diagnoses():
@@ -133,26 +111,23 @@ def deepest_stacks_end_with_diagnoses():
     terms = "target=0 start=1 low=0 high=2"
     for depth in range(16):
         replies = caller.ask_all([f"seek {i:0994}{'/n' * depth} {terms}" for i in range(1000)])
-        assert all(reply[0] == "try" for reply in replies)
-    assert caller.ask_all([f"seek extra {terms}"]) == [["refused", "extra", "busy"]]
+        assert all(map(is_try, replies))
+    assert caller.ask(f"seek extra {terms}") == "refused extra busy"
 
-    caller.socket.shutdown(socket.SHUT_WR)
-    *endings, last = [line.split() for line in caller.lines]
-    assert len({ending[1] for ending in endings}) == len(endings) == 16000
-    assert all(ending[2] == "disconnected" for ending in endings) and last == ["bye", "disconnected"]
+    *endings, last = caller.hang_up()
+    assert len({ending.split()[1] for ending in endings}) == len(endings) == 16000
+    assert all(ending.split()[2] == "disconnected" for ending in endings) and last == "bye disconnected"
 
 
 def shutdown_gives_a_diagnosis(server):
     caller = Caller()
-    caller.ask_all(["seek a target=0 start=1 low=0 high=2"])
+    caller.ask("seek a target=0 start=1 low=0 high=2")
     server.terminate()
-    assert caller.lines.read() == "failed a shutdown evaluations=0\nbye shutdown\n"
+    assert caller.read_to_end() == ["failed a shutdown evaluations=0", "bye shutdown"]
     assert server.wait(10) == 0
 
 
-server = subprocess.Popen([os.environ["PROGRAM"], "--listen", f"127.0.0.1:{PORT}"], stdout=subprocess.PIPE)
-try:
-    assert server.stdout.readline().startswith(b"listening on")
+with running_server() as server:
     many_callers_nest_at_once()
     longest_searches_fill_a_connection()
     longest_searches_in_cents_fill_a_connection()
@@ -161,5 +136,3 @@ try:
     check_cells_are_solved_despite_the_longest_errors()
     deepest_stacks_end_with_diagnoses()
     shutdown_gives_a_diagnosis(server)
-finally:
-    server.kill()

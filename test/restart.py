@@ -1,35 +1,21 @@
 #!/usr/bin/env python3
 """Restarts the built server. The other tests of tickets run on simulated random numbers."""
-import os
-import socket
-import subprocess
-
-PORT = int(os.environ["PORT"])
-
-
-def ask(caller, line):
-    print(line, file=caller, flush=True)
-    return caller.readline()
+from harness import Caller, running_server, ticket_in
 
 
 def earlier_tickets_are_ignored(earlier):
     """Returns the ticket that this connection was given."""
-    caller = socket.create_connection(("127.0.0.1", PORT), timeout=20).makefile("rw")
-    ticket = int(ask(caller, "seek a target=0 start=7 low=0 high=9").split()[2])
+    caller = Caller(timeout=20)
+    ticket = ticket_in(caller.ask("seek a target=0 start=7 low=0 high=9"), "a", 7)
     assert 0 < ticket < 10**15
     for other in earlier:
-        assert ask(caller, f"value a {other} 0") == "ignored a\n"
-    assert ask(caller, f"value a {ticket} 0") == "found a input=7 value=0 evaluations=1\n"
+        assert caller.ask(f"value a {other} 0") == "ignored a"
+    assert caller.ask(f"value a {ticket} 0") == "found a input=7 value=0 evaluations=1"
     return ticket
 
 
 tickets = []
 for _ in range(5):
-    server = subprocess.Popen([os.environ["PROGRAM"], "--listen", f"127.0.0.1:{PORT}"], stdout=subprocess.PIPE)
-    try:
-        assert server.stdout.readline().startswith(b"listening on")
+    with running_server():
         for _ in range(10):
             tickets.append(earlier_tickets_are_ignored(tickets))
-    finally:
-        server.kill()
-        server.wait()
