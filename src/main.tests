@@ -43,6 +43,27 @@ test "a bad line closes the connection" with scenarios {
   })
 }
 
+test "tabs, extra spaces and a carriage return are just white space" with scenarios {
+  with_server(() => {
+    expect send("a", "ping\r\n") == "pong\n"
+    ticket = ticket_for("a", " seek\ta   target=0\t\tstart=1 \t low=0  high=9\r", "1")
+    expect send("a", "value a {ticket} 0\r\n") == "found a input=1 value=0 evaluations=1\n"
+  })
+}
+
+test "a wrong ticket is ignored if it fits in 64 bits, and is a bad line if it doesn't"
+    with scenarios {
+  with_server(() => {
+    _ = open_search("a", "a")
+    for ticket in ["-1", "0", "9223372036854775807"] {
+      expect send("a", "value a {ticket} 0\n") == "ignored a\n"
+    }
+
+    expect send("a", "value a 9223372036854775808 0\n")
+      == "failed a bad_line evaluations=0\nbye bad_line\n"
+  })
+}
+
 test "a result that's too large for a float is an error, and ends no search" with scenarios {
   with_server(() => {
     (p, q) = (open_search("a", "p"), open_search("a", "q"))

@@ -23,6 +23,15 @@ test "a name in use is refused, and its search goes on" {
   expect session.say("value a 1 5") == "found a input=10 value=5 evaluations=1\n"
 }
 
+test "a flaw in the terms is named before any trouble with the name" {
+  var session = Session(0)
+  expect session.say("seek a target=0 start=1 low=0 high=9") == "try a 1 1\n"
+  expect session.say("seek a target=0 start=10 low=0 high=9") == "refused a start_outside_limits\n"
+  expect session.say("seek x/y target=0 start=1 low=0 high=9 decimals=10")
+    == "refused x/y bad_decimals\n"
+  expect session.say("value a 1 0") == "found a input=1 value=0 evaluations=1\n"
+}
+
 test "a repeated result isn't taken for the next input's" {
   var session = Session(0)
   _ = session.say("seek a {terms}")
@@ -237,6 +246,29 @@ test "a count that fills a given number of boxes is found" {
   expect 805.0 <= count <= 816.0 and count == count.round() and line.contains(" value=0 ")
 }
 
+test "either end of the bottom stair is settled" {
+  (prefer, count) = each(("lowest", 805), ("highest", 816))
+  call = "target=0 start=100 low=0 high=1e6 step=1 prefer={prefer}"
+  expect ending(call, x => ((x / 12.0).ceil() - 68.0).abs())
+    == "found a input={count} value=0 evaluations=49 settled=yes\n"
+}
+
+test "an answer that exploring finds is rounded too" {
+  expect ending("target=0 start=1 low=0 high=10000 decimals=2", x => (round(x, 2) - 19.99).abs())
+    == "found a input=19.99 value=0 evaluations=54 rounded=yes\n"
+  expect ending("target=0 start=1e-99 low=0 high=1e6 decimals=2", margin)
+    == "found a input=12 value=0 evaluations=33 rounded=yes\n"
+}
+
+test "an island among a crossing's errors is found by the same tries each time" {
+  line = ending("target=0 start=1 low=0 high=200", x => {
+    if 5.0 < x < 30.0 and not (9.5 <= x <= 10.5) { F64.nan() } else { x * x * x - 1000.0 }
+  })
+
+  expect line.starts_with("found a input=10.000000003291776 ")
+  expect line.ends_with(" evaluations=62\n")
+}
+
 test "a price and a rate lose their stray digits" {
   price = "target=0 start=28 low=0 high=1000"
   (tries, line) = play(price, margin)
@@ -347,6 +379,16 @@ test "nested searches end with the evaluation that they serve" {
   expect session.say(request)
     == "failed a/b/c abandoned evaluations=0\nfailed a/b abandoned evaluations=0\n{reply}\n"
   expect session.say("value a/b 2 5") == "ignored a/b\n"
+}
+
+test "a cell's error abandons the searches that are nested in its own, and no others" {
+  var session = Session(0)
+  expect session.say("seek a target=0 start=1 low=0 high=9") == "try a 1 1\n"
+  expect session.say("seek a/b target=0 start=2 low=0 high=9") == "try a/b 2 2\n"
+  expect session.say("seek c target=0 start=3 low=0 high=9") == "try c 3 3\n"
+  expect session.say("value a 1 #N/A") == "failed a/b abandoned evaluations=0\ntry a 4 1.1\n"
+  expect session.say("value a/b 2 0") == "ignored a/b\n"
+  expect session.say("value c 3 0") == "found c input=3 value=0 evaluations=1\n"
 }
 
 test "on a full connection, every search can still nest to the full depth" {
