@@ -5,7 +5,7 @@ import ./samples {
 }
 import ./truth {
   applies, are_all_errors, cross, falls_between_steps, is_either_as_near, is_final,
-  is_nearest_crossing, is_nearest_step_across, is_true, none_is_nearer, step_across,
+  is_nearest_crossing, is_nearest_step_across, is_true_diagnosis, none_is_nearer, step_across,
 }
 
 // Where a reason has two ends, their results are on opposite sides of the target.
@@ -27,7 +27,7 @@ pub data Diagnosis {
 pub fn diagnose(goal: Goal, samples: [Sample]) -> Diagnosis {
   proved require are_within(samples, goal), are_in_order(samples), all_miss(samples, goal)
   proved require samples.size == goal.evaluations or is_final(goal, samples)
-  claim is_true(result, goal, samples)
+  claim is_true_diagnosis(result, goal, samples)
 
   values = samples.filter(sample => sample.value is not none)
   Diagnosis {

@@ -6,8 +6,8 @@ import ./samples { Sample, all_miss, are_in_order, are_within, is_untried }
 import ./settling
 import ./strategy
 import ./truth {
-  falls_between_steps, has_settled_answer, is_final, is_rounded_answer, is_true, is_true_answer,
-  is_true_rounding,
+  falls_between_steps, has_settled_answer, is_final, is_rounding_try, is_true_diagnosis,
+  is_true_preferred_answer, is_true_rounded_answer,
 }
 
 pub type Search {
@@ -34,7 +34,7 @@ pub type Search {
   claim if all_miss(@samples, @goal) {
     not falls_between_steps(@goal, @samples)
   } else if @goal.decimals is some(places) {
-    is_rounded_answer(@goal, @samples, places, @input)
+    is_rounding_try(@goal, @samples, places, @input)
   } else {
     @goal.prefer is not none and not has_settled_answer(@goal, @samples)
   }
@@ -75,14 +75,14 @@ pub fn Search.advance(take self, reported: F64?) -> Step {
   claim if result is :found(answer) {
     (answer.rounded is none) == (@goal.decimals is none)
       and if @goal.decimals is not none {
-        is_true_rounding(answer, @goal, @samples_after(reported))
+        is_true_rounded_answer(answer, @goal, @samples_after(reported))
       } else if @goal.prefer is none {
         answer.input == @input
           and answer.value == reported
           and answer.evaluations == @samples.size + 1
           and answer.settled is none
       } else {
-        is_true_answer(answer, @goal, @samples_after(reported))
+        is_true_preferred_answer(answer, @goal, @samples_after(reported))
       }
   }
 
@@ -94,7 +94,9 @@ pub fn Search.advance(take self, reported: F64?) -> Step {
   // It records the input that it asked for with the result that it was given, and forgets nothing.
   claim if result is :continues(next) { identical(next.samples, @samples_after(reported)) }
 
-  claim if result is :failed(diagnosis) { is_true(diagnosis, @goal, @samples_after(reported)) }
+  claim if result is :failed(diagnosis) {
+    is_true_diagnosis(diagnosis, @goal, @samples_after(reported))
+  }
 
   // It doesn't give up while it has an evaluation left and an input to spend it on, unless the
   // target is between steps.

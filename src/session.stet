@@ -9,7 +9,7 @@ import ./diagnosis { Diagnosis }
 import ./goal { Goal, Terms }
 import ./protocol { Cause, Refusal, Reply, Request }
 import ./search { Answer, Search }
-import ./truth { is_final, is_true, is_true_answer, is_true_rounding }
+import ./truth { is_final, is_true_diagnosis, is_true_preferred_answer, is_true_rounded_answer }
 
 pub const max_stacks = 1000
 pub const max_depth = 16

@@ -14,7 +14,7 @@ spec fn Session.has_earned(self, request: Request, name: Str, answer: Answer) ->
         and waiting.ticket == ticket
         and (answer.rounded is none) == (goal.decimals is none)
         and if goal.decimals is not none {
-          is_true_rounding(answer, goal, waiting.search.samples_after(reported))
+          is_true_rounded_answer(answer, goal, waiting.search.samples_after(reported))
         } else if goal.prefer is none {
           reported is some(value)
             and answer.value == value
@@ -23,7 +23,7 @@ spec fn Session.has_earned(self, request: Request, name: Str, answer: Answer) ->
             and answer.settled is none
             and (value - goal.target).abs() <= goal.tolerance
         } else {
-          is_true_answer(answer, goal, waiting.search.samples_after(reported))
+          is_true_preferred_answer(answer, goal, waiting.search.samples_after(reported))
         }
     }
 }
@@ -37,7 +37,7 @@ spec fn Session.bears_out(self, request: Request, name: Str, diagnosis: Diagnosi
       samples = waiting.search.samples_after(value)
       waiting.name == name
         and waiting.ticket == ticket
-        and is_true(diagnosis, waiting.search.goal, samples)
+        and is_true_diagnosis(diagnosis, waiting.search.goal, samples)
         and (samples.size == waiting.search.goal.evaluations
           or is_final(waiting.search.goal, samples))
     }

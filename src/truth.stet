@@ -7,7 +7,8 @@ import ./goal { Goal, Preference }
 import ./samples { Gap, Sample, all_miss, is_available, is_exhausted, is_untried }
 import ./search { Answer }
 
-pub spec fn is_true(diagnosis: Diagnosis, goal: Goal, samples: [Sample]) -> Bool {
+// Whether a search with no answer may end with this diagnosis.
+pub spec fn is_true_diagnosis(diagnosis: Diagnosis, goal: Goal, samples: [Sample]) -> Bool {
   opaque
 
   all_miss(samples, goal)
@@ -175,7 +176,7 @@ pub spec fn has_settled_answer(goal: Goal, samples: [Sample]) -> Bool {
 }
 
 // Whether a search with a preference may end with this answer.
-pub spec fn is_true_answer(answer: Answer, goal: Goal, samples: [Sample]) -> Bool {
+pub spec fn is_true_preferred_answer(answer: Answer, goal: Goal, samples: [Sample]) -> Bool {
   opaque
 
   goal.prefer is some(prefer)
@@ -196,8 +197,9 @@ spec fn is_sole_answer(goal: Goal, samples: [Sample], input: F64) -> Bool {
   }
 }
 
-// Whether there's just one answer so far, and it rounds to this input.
-pub spec fn is_rounded_answer(goal: Goal, samples: [Sample], places: Int, input: F64) -> Bool {
+// Whether this input is the try that rounding calls for: there's just one answer so far, and it
+// rounds to the input.
+pub spec fn is_rounding_try(goal: Goal, samples: [Sample], places: Int, input: F64) -> Bool {
   0 <= places <= 9 and any full in samples {
     meets(goal, full)
       and is_sole_answer(goal, samples, full.input)
@@ -226,7 +228,7 @@ spec fn cannot_round(goal: Goal, samples: [Sample], places: Int, input: F64) -> 
 }
 
 // Whether a search with decimals may end with this answer.
-pub spec fn is_true_rounding(answer: Answer, goal: Goal, samples: [Sample]) -> Bool {
+pub spec fn is_true_rounded_answer(answer: Answer, goal: Goal, samples: [Sample]) -> Bool {
   opaque
 
   goal.decimals is some(places)
