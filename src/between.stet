@@ -39,7 +39,7 @@ pub fn middle(grid: Grid?, low: F64, high: F64) -> F64? {
 }
 
 // Halves the range in orders of magnitude, and then in size. Repeating it gets down to neighboring
-// floats in under 80 steps, where plain halving takes over a thousand to get to zero.
+// floats in under 80 splits, where plain halving takes over a thousand to get to zero.
 pub fn split(grid: Grid?, low: F64, high: F64, scale: F64) -> F64? {
   proved require are_covered(grid, low, high)
   claim if result is some(x) {

@@ -6,16 +6,16 @@ test "a split is inside the range unless nothing is" (a: F64, b: F64) {
   }
 }
 
-test "splitting pins any point in under 80 steps" {
+test "splitting pins any point in under 80 splits" {
   point = each(0.0, 5e-324, -1e-300, 0.3, -7.0, 1e15)
-  var low = -1e18, high = 1e18, steps = 0
+  var low = -1e18, high = 1e18, splits = 0
   while split(none, low, high, 1e17) is some(input) {
     if input < point { low = input } else { high = input }
-    steps += 1
+    splits += 1
   }
 
   expect high == point and low.nextafter(high) == high
-  expect steps < 80
+  expect splits < 80
 }
 
 test "a guess outside the range moves just inside it" {

@@ -4,7 +4,6 @@ import ./goal { Goal }
 import ./samples {
   Crossing, Sample, are_in_order, are_within, best_gap, gap_after, is_available, wider,
 }
-import ./widening
 
 // A formula can mislead the estimates again and again, so after this many evaluations a search with
 // a step just halves. That takes at most 51 more, to trap an answer and settle it too, and widening
@@ -30,7 +29,7 @@ pub fn narrow(goal: Goal, samples: [Sample], left: Int, level: F64) -> F64? {
   }
 
   guess = estimate(level, samples, Crossing { left, right: left + 1 })
-    else return between.split(goal.grid, gap.low, gap.high, widening.first_step(goal))
+    else return between.split(goal.grid, gap.low, gap.high, goal.scale())
   between.nearest(goal.grid, gap.low, gap.high, guess)
 }
 
@@ -41,7 +40,7 @@ pub fn narrow(goal: Goal, samples: [Sample], left: Int, level: F64) -> F64? {
 pub fn looks_like_jump(goal: Goal, samples: [Sample], crossing: Crossing) -> Bool {
   require 0 <= crossing.left < crossing.right < samples.size
 
-  crossing.span(samples).is_narrow(widening.first_step(goal))
+  crossing.span(samples).is_narrow(goal.scale())
     and estimate(goal.target, samples, crossing) is none
 }
 
@@ -75,7 +74,7 @@ fn next_among_errors(goal: Goal, samples: [Sample], crossing: Crossing) -> F64? 
     else => none
   }
 
-  probe else between.split(goal.grid, edge.low, edge.high, widening.first_step(goal))
+  probe else between.split(goal.grid, edge.low, edge.high, goal.scale())
 }
 
 fn untried_near(goal: Goal, samples: [Sample], guess: F64?) -> F64? {

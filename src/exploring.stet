@@ -1,4 +1,4 @@
-// Looks between the samples for a crossing that widening stepped over.
+// Looks between the samples for a crossing that widening passed over.
 import ./between
 import ./goal { Goal }
 import ./samples {
@@ -23,17 +23,17 @@ pub fn next_input(goal: Goal, samples: [Sample]) -> F64? {
   best_gap(goal, samples, gap => if turn % 4 < 2 {
     gap.width()
   } else {
-    width_near_start(goal, gap, widening.first_step(goal))
+    width_near_start(goal, gap, goal.scale())
   })?.middle(goal)
 }
 
 // Returns a gap's width as a share of its distance from the start, with a bias toward near gaps.
 // Without this measure, wide limits would leave no tries for the inputs that the caller expects.
-// All gaps within `reach` of the start count as equally near.
-fn width_near_start(goal: Goal, gap: Gap, reach: F64) -> F64 {
-  distance = max(max(gap.high - goal.start, goal.start - gap.low), reach)
+// All gaps within `radius` of the start count as equally near.
+fn width_near_start(goal: Goal, gap: Gap, radius: F64) -> F64 {
+  distance = max(max(gap.high - goal.start, goal.start - gap.low), radius)
   if distance.is_finite() {
-    gap.width() / distance / (1.0 + distance.ln() - reach.ln())
+    gap.width() / distance / (1.0 + distance.ln() - radius.ln())
   } else {
     0.0
   }
@@ -94,7 +94,7 @@ fn follow_dip(goal: Goal, samples: [Sample]) -> F64? {
   claim if result is some(input) { is_available(goal, samples, input) }
 
   dips = find_dips(goal, samples)
-  scale = widening.first_step(goal)
+  scale = goal.scale()
   rough = dips.filter(dip => dip.edge is some(gap) and not gap.is_narrow(scale))
   leads = if rough.is_empty() { dips } else { rough }
   best = leads[try find_nearest(goal, leads.map(dip => samples[dip.first]))]
@@ -119,13 +119,13 @@ fn widest_gap(goal: Goal, samples: [Sample], dip: Dip) -> Gap? {
   proved require are_within(samples, goal), are_in_order(samples), dip.fits(goal, samples)
   claim if result is some(gap) { is_vacant(goal, samples, gap) }
 
-  var reach = widening.first_step(goal)
+  var radius = goal.scale()
   if dip.edge is some(edge) {
-    reach = max(reach, (edge.low / 2.0 + edge.high / 2.0 - goal.start).abs())
+    radius = max(radius, (edge.low / 2.0 + edge.high / 2.0 - goal.start).abs())
   }
 
   around = samples[max(dip.first - 1, 0)..min(dip.last + 2, samples.size)]
-  best_gap(goal, around, gap => width_near_start(goal, gap, reach))
+  best_gap(goal, around, gap => width_near_start(goal, gap, radius))
 }
 
 // Returns where a parabola through a dip and its neighbors turns around, if that's a new input.

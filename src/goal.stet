@@ -152,3 +152,14 @@ pub spec fn Goal.is_for(self, terms: Terms) -> Bool {
 }
 
 pub fn Goal.is_met_by(self, value: F64) -> Bool { (value - @target).abs() <= @tolerance }
+
+// Returns the best guess at how far the input has to move for the result to change much. Widening
+// begins this far from the start.
+pub fn Goal.scale(self) -> F64 { @scale_from(@start) }
+
+// Returns what the scale would be with another start.
+pub fn Goal.scale_from(self, start: F64) -> F64 {
+  size = if start == 0.0 { 1.0 } else { start.abs() }
+  least = @grid?.step() else F64.smallest_normal()
+  max(min(size / 10.0, @high / 16.0 - @low / 16.0), least)
+}

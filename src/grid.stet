@@ -3,12 +3,12 @@
 // A step is kept as a whole number of its last decimal place, so 0.25 is 25 hundredths. A multiple
 // is then a quotient of two exact floats, which rounds once, to the float nearest the true product.
 
-const scales = [1.0, 1e1, 1e2, 1e3, 1e4, 1e5, 1e6, 1e7, 1e8, 1e9]  // by the count of places
+const divisors = [1.0, 1e1, 1e2, 1e3, 1e4, 1e5, 1e6, 1e7, 1e8, 1e9]  // by the count of places
 const max_units = 1_000_000_000_000_000  // Floats can tell all numbers of 15 digits apart.
 
-pub type Grid { units: Int, scale: F64 }
+pub type Grid { units: Int, divisor: F64 }
   claim 1 <= @units <= max_units + 1
-  claim 1.0 <= @scale <= 1e9
+  claim 1.0 <= @divisor <= 1e9
 
 // Returns none unless the step is positive, finite, and has at most nine decimal places.
 pub fn Grid.of(step: F64) -> Grid? {
@@ -18,17 +18,17 @@ pub fn Grid.of(step: F64) -> Grid? {
   // All steps of over `max_units` are alike, since zero is their only multiple in range.
   Grid {
     units: F64.from_decimal(digits, max(exponent, 0)).to_int_clamped(1, max_units + 1),
-    scale: try scales.get(max(-exponent, 0)),
+    divisor: try divisors.get(max(-exponent, 0)),
   }
 }
 
-pub fn Grid.step(self) -> F64 { F64(@units) / @scale }
+pub fn Grid.step(self) -> F64 { F64(@units) / @divisor }
 
 // Whether the number is small enough that the multiples around it are told apart.
-pub fn Grid.covers(self, x: F64) -> Bool { x.abs() <= F64(max_units) / @scale }
+pub fn Grid.covers(self, x: F64) -> Bool { x.abs() <= F64(max_units) / @divisor }
 
 // Returns the float nearest to `count` of the step's last decimal place.
-fn Grid.at(self, count: Int) -> F64 { F64(count) / @scale }
+fn Grid.at(self, count: Int) -> F64 { F64(count) / @divisor }
 
 // Whether the number is a multiple of the step.
 pub spec fn Grid.has(self, x: F64) -> Bool {
@@ -95,9 +95,9 @@ fn Grid.count_up_to(self, x: F64) -> Int {
   claim never panics
   claim -2 * max_units <= result <= 2 * max_units and @at(result) <= x < @at(result + 1)
 
-  prove (x * @scale).abs() <= 1.1e15
-  nearest = (x * @scale).round().to_int() else panic("it's covered")
-  proof within_a_unit(x, @scale, nearest)
+  prove (x * @divisor).abs() <= 1.1e15
+  nearest = (x * @divisor).round().to_int() else panic("it's covered")
+  proof within_a_unit(x, @divisor, nearest)
   if @at(nearest) <= x { nearest } else { nearest - 1 }
 }
 
@@ -138,8 +138,8 @@ proof fn distances_grow(x: F64, below: F64, above: F64) {
   }
 }
 
-proof fn within_a_unit(x: F64, scale: F64, count: Int) {
-  require x.abs() <= 1e15, (x * scale).abs() <= 1.1e15, 1.0 <= scale <= 1e9
-  require (x * scale).round().to_int() == count
-  claim F64(count - 1) / scale <= x < F64(count + 1) / scale
+proof fn within_a_unit(x: F64, divisor: F64, count: Int) {
+  require x.abs() <= 1e15, (x * divisor).abs() <= 1.1e15, 1.0 <= divisor <= 1e9
+  require (x * divisor).round().to_int() == count
+  claim F64(count - 1) / divisor <= x < F64(count + 1) / divisor
 }

@@ -47,7 +47,8 @@ pub data Answer {
   rounded: Bool? = none,  // only for a search with decimals
 }
 
-pub type Step = continues(Search) | found(Answer) | failed(Diagnosis)
+// What becomes of a search once it has been given a result.
+pub type Progress = continues(Search) | found(Answer) | failed(Diagnosis)
 
 pub fn Search.new(goal: Goal) -> Search { Search { goal, input: goal.start, samples: [] } }
 
@@ -59,7 +60,7 @@ pub spec fn Search.samples_after(self, reported: F64?) -> [Sample] {
 }
 
 // Takes the result for `input`. None, an infinity and a NaN all mean that the formula failed there.
-pub fn Search.advance(take self, reported: F64?) -> Step {
+pub fn Search.advance(take self, reported: F64?) -> Progress {
   // With no preference or decimals, it succeeds exactly when the caller's own result is within the
   // tolerance.
   claim if @goal.prefer is none and @goal.decimals is none {

@@ -14,7 +14,7 @@ const usual = Terms {
 
 const unlimited = Terms { ..usual, low: F64.min_value(), high: F64.max_value() }
 
-data Run { tried: List<F64>, end: Step }
+data Run { tried: List<F64>, end: Progress }
 
 // Plays the caller, and checks the rules that hold for every search.
 fn run(terms: Terms, formula: fn(F64) -> F64) -> Run {
@@ -32,17 +32,17 @@ fn run(terms: Terms, formula: fn(F64) -> F64) -> Run {
 
     value = formula(input)
     if value.is_finite() { values.push((input, value)) }
-    step = search.advance(value)
+    progress = search.advance(value)
     best = best_answer(terms, tried, values)
     is_over = best is some(answer)
       and ((answer.settled != false and not awaits_rounding(terms, tried, answer))
         or tried.size == terms.evaluations)
-    expect (step is :found(_)) == is_over
-    if step is :found(answer) { expect answer == best }
-    expect (step is :failed(Diagnosis { reason: :between_steps(_, _), .. }))
+    expect (progress is :found(_)) == is_over
+    if progress is :found(answer) { expect answer == best }
+    expect (progress is :failed(Diagnosis { reason: :between_steps(_, _), .. }))
       == (best is none and not step_pairs(terms, values).is_empty())
-    if step is :failed(diagnosis) { expect_true(diagnosis, terms, tried, values) }
-    :continues(next) = step else return Run { tried, end: step }
+    if progress is :failed(diagnosis) { expect_true(diagnosis, terms, tried, values) }
+    :continues(next) = progress else return Run { tried, end: progress }
     search = next
   }
 }
@@ -323,7 +323,7 @@ fn draw(edit rng: random.Rng, low: F64, high: F64) -> F64 {
 }
 
 // Returns how the call ends, and how its mirror image does.
-fn ends_both_ways(terms: Terms, formula: fn(F64) -> F64) -> [Step; 2] {
+fn ends_both_ways(terms: Terms, formula: fn(F64) -> F64) -> [Progress; 2] {
   mirrored = Terms { ..terms, start: -terms.start, low: -terms.high, high: -terms.low }
   [run(terms, formula).end, run(mirrored, x => formula(-x)).end]
 }
@@ -646,7 +646,7 @@ test "with a step, a formula that never falls or never rises is solved, and sett
 
 // For a formula that never falls or never rises, `run` has shown that each of these is the truth
 // about every allowed input.
-fn expect_conclusive(end: Step) {
+fn expect_conclusive(end: Progress) {
   expect match end {
     :found(answer) => answer.settled != false
     :failed(diagnosis) => diagnosis.reason is :between_steps(_, _) | :no_crossing
@@ -673,7 +673,7 @@ test "with a step, the default evaluations are enough for a formula that's made 
 
 const to_cents = Terms { ..usual, start: 1.004, tolerance: 0.5, decimals: 2 }
 
-fn in_full(evaluations: Int) -> Step {
+fn in_full(evaluations: Int) -> Progress {
   :found(Answer { input: 1.004, value: 0.25, evaluations, rounded: false })
 }
 

@@ -193,8 +193,8 @@ fn Session.report(edit self, name: Str, ticket: Int, value: F64?) -> List<Reply>
   if @stack(name)[depth].ticket != ticket { return [:ignored(name)] }
 
   var replies = List<Reply>()
-  step = @remove(name, depth, edit replies).advance(value)
-  replies.push(match take step {
+  progress = @remove(name, depth, edit replies).advance(value)
+  replies.push(match take progress {
     :continues(search) => @ask(name, search)
     :found(answer) => :found(name, answer)
     :failed(diagnosis) => :failed(name, diagnosis)

@@ -403,7 +403,7 @@ test "on a full connection, every search can still nest to the full depth" {
   expect session.say("seek extra {terms}") == "refused extra busy\n"
 }
 
-// With few names and results, random steps often meet.
+// With few names and results, random moves often meet.
 table Name | text: Str {
   a        | "a"
   b        | "b"

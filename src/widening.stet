@@ -1,18 +1,9 @@
-// Steps outward from the start, until both limits have been tried.
+// Moves outward from the start, until both limits have been tried.
 import ./between
 import ./goal { Goal }
 import ./samples { Sample, are_in_order, are_within, is_available }
 
 const doublings_from_zero = 24  // from a tenth to about a million
-
-// Returns the distance of the first step, which is also the best guess at the formula's scale.
-pub fn first_step(goal: Goal) -> F64 { step_from(goal, goal.start) }
-
-fn step_from(goal: Goal, start: F64) -> F64 {
-  size = if start == 0.0 { 1.0 } else { start.abs() }
-  least = goal.grid?.step() else F64.smallest_normal()
-  max(min(size / 10.0, goal.high / 16.0 - goal.low / 16.0), least)
-}
 
 // Returns an input beyond all the samples, or none if they reach both limits.
 pub fn next_input(goal: Goal, samples: [Sample]) -> F64? {
@@ -38,7 +29,7 @@ pub fn above(goal: Goal, highest: F64) -> F64? {
   }
 
   if highest == goal.high { return none }
-  inside(goal, highest, goal.high, goal.start + next_reach(goal, highest - goal.start))
+  inside(goal, highest, goal.high, goal.start + next_distance(goal, highest - goal.start))
     else goal.high
 }
 
@@ -51,7 +42,8 @@ pub fn below(goal: Goal, lowest: F64) -> F64? {
   }
 
   if lowest == goal.low { return none }
-  inside(goal, goal.low, lowest, goal.start - next_reach(goal, goal.start - lowest)) else goal.low
+  inside(goal, goal.low, lowest, goal.start - next_distance(goal, goal.start - lowest))
+    else goal.low
 }
 
 // A start that's almost zero may show the formula's scale, or be what rounding left of a zero.
@@ -60,17 +52,17 @@ pub fn below(goal: Goal, lowest: F64) -> F64? {
 pub fn next_from_zero(goal: Goal, samples: [Sample]) -> F64? {
   claim if result is some(input) { is_available(goal, samples, input) }
 
-  var reach = step_from(goal, 0.0)
-  if first_step(goal) >= reach / 1e6 or goal.low == goal.high { return none }
+  var size = goal.scale_from(0.0)
+  if goal.scale() >= size / 1e6 or goal.low == goal.high { return none }
   for _ in 0..doublings_from_zero {
-    for guess in [reach, -reach] {
+    for guess in [size, -size] {
       if inside(goal, goal.low, goal.high, guess) is some(input)
           and samples.all(sample => sample.input != input) {
         return input
       }
     }
 
-    reach *= 2.0
+    size *= 2.0
   }
 
   none
@@ -90,9 +82,10 @@ fn prefers_to_rise(goal: Goal, lowest: Sample, highest: Sample) -> Bool {
   highest.input - goal.start <= goal.start - lowest.input
 }
 
-// The reach doubles at first, so that a nearby crossing is the one that's trapped. Then it grows
-// ever faster, and gets to any limit in about twenty steps where doubling could take two thousand.
-fn next_reach(goal: Goal, reach: F64) -> F64 {
-  step = first_step(goal)
-  if reach == 0.0 { step } else { reach * max(2.0, reach.sqrt() / step.sqrt()) }
+// The distance from the start doubles at first, so that a nearby crossing is the one that's
+// trapped. Then it grows ever faster, and gets to any limit in about twenty tries where doubling
+// could take two thousand.
+fn next_distance(goal: Goal, distance: F64) -> F64 {
+  scale = goal.scale()
+  if distance == 0.0 { scale } else { distance * max(2.0, distance.sqrt() / scale.sqrt()) }
 }
