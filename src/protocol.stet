@@ -1,8 +1,8 @@
 // The lines that a caller and the server exchange. README.md describes them.
+import ./answer { Answer }
 import ./diagnosis { Diagnosis, Reason }
 import ./goal { Flaw, Preference, Terms }
 import ./samples { Gap, Sample }
-import ./search { Answer }
 
 const max_name_size = 1024
 pub const max_line_size = 2048

@@ -1,7 +1,8 @@
 // One search. Between evaluations it's only data, so it holds no worker while its caller computes.
-import ./decimals { round }
+import ./answer { Answer, Candidate, answer_at }
 import ./diagnosis { Diagnosis, diagnose, step_crossings }
 import ./goal { Goal }
+import ./rounding
 import ./samples { Sample, all_miss, are_in_order, are_within, is_untried }
 import ./settling
 import ./strategy
@@ -38,14 +39,6 @@ pub type Search {
   } else {
     @goal.prefer is not none and not has_settled_answer(@goal, @samples)
   }
-
-pub data Answer {
-  input: F64,
-  value: F64,
-  evaluations: Int,
-  settled: Bool? = none,  // only for a search with a preference
-  rounded: Bool? = none,  // only for a search with decimals
-}
 
 // What becomes of a search once it has been given a result.
 pub type Progress = continues(Search) | found(Answer) | failed(Diagnosis)
@@ -87,13 +80,11 @@ pub fn Search.advance(take self, reported: F64?) -> Progress {
       }
   }
 
-  // Every result uses up one evaluation, even an error, and the goal never changes.
+  // It records the input that it asked for with the result that it was given, so even an error uses
+  // up an evaluation. It forgets nothing, and the goal never changes.
   claim if result is :continues(next) {
-    next.samples.size == @samples.size + 1 and identical(next.goal, @goal)
+    identical(next.samples, @samples_after(reported)) and identical(next.goal, @goal)
   }
-
-  // It records the input that it asked for with the result that it was given, and forgets nothing.
-  claim if result is :continues(next) { identical(next.samples, @samples_after(reported)) }
 
   claim if result is :failed(diagnosis) {
     is_true_diagnosis(diagnosis, @goal, @samples_after(reported))
@@ -105,50 +96,19 @@ pub fn Search.advance(take self, reported: F64?) -> Progress {
     @samples.size + 1 == @goal.evaluations or is_final(@goal, @samples_after(reported))
   }
 
-  evaluations = @samples.size + 1
-  value: F64? = if reported is some(number) and number.is_finite() { number } else { none }
-  if @goal.prefer is none
-      and @goal.decimals is none
-      and value is some(number)
-      and @goal.is_met_by(number) {
-    return :found(Answer { input: @input, value: number, evaluations })
-  }
-
   Search { goal, input, samples: earlier } = take self
   var samples = earlier
-  at = samples.partition_point(sample => sample.input < input)
-  samples.insert(at, Sample { number: evaluations, input, value })
-  if goal.decimals is some(places) {
-    // If there was an answer already, this result is for its rounded input.
-    if samples.find_where(sample => sample.input != input and sample.is_answer(goal))
-        is some(full) {
-      rounded = samples[at].is_answer(goal)
-      return :found(Answer { ..answer_at(samples, if rounded { at } else { full }), rounded })
-    }
-
-    // A rounded input is a new one, so it's no answer until the caller has evaluated it.
-    if samples[at].is_answer(goal) {
-      next = round(input, places)
-      if evaluations < goal.evaluations
-          and goal.low <= next <= goal.high
-          and samples.all(sample => sample.input != next) {
-        return :continues(Search { goal, input: next, samples })
-      }
-
-      return :found(Answer { ..answer_at(samples, at), rounded: next == input })
-    }
-  }
-
-  if goal.prefer is some(prefer) and settling.find_answer(goal, samples, prefer) is some(best) {
-    further = settling.next_input(goal, samples, prefer, best)
-    if evaluations < goal.evaluations and further is some(next) {
+  latest = record(edit samples, input, reported)
+  can_go_on = samples.size < goal.evaluations
+  if find_candidate(goal, samples, latest) is some(candidate) {
+    if can_go_on and candidate.next_input is some(next) {
       return :continues(Search { goal, input: next, samples })
     }
 
-    return :found(Answer { ..answer_at(samples, best), settled: further is none })
+    return :found(candidate.answer)
   }
 
-  if evaluations < goal.evaluations
+  if can_go_on
       and step_crossings(goal, samples).is_empty()
       and strategy.next_input(goal, samples) is some(next) {
     return :continues(Search { goal, input: next, samples })
@@ -157,10 +117,27 @@ pub fn Search.advance(take self, reported: F64?) -> Progress {
   :failed(diagnose(goal, samples))
 }
 
-fn answer_at(samples: [Sample], at: Int) -> Answer {
-  Answer {
-    input: samples[at].input,
-    value: samples[at].value else panic("an answer has a value"),
-    evaluations: samples.size,
+// Puts a result in its place among the samples, and returns that position.
+fn record(edit samples: List<Sample>, input: F64, reported: F64?) -> Int {
+  proved require are_in_order(samples)
+
+  value: F64? = if reported is some(number) and number.is_finite() { number } else { none }
+  at = samples.partition_point(sample => sample.input < input)
+  samples.insert(at, Sample { number: samples.size + 1, input, value })
+  at
+}
+
+// Returns the best answer so far, if any, of the kind that the caller asked for.
+fn find_candidate(goal: Goal, samples: [Sample], latest: Int) -> Candidate? {
+  proved require are_within(samples, goal), are_in_order(samples), 0 <= latest < samples.size
+
+  if goal.decimals is some(places) {
+    return rounding.find_candidate(goal, samples, places, latest)
   }
+
+  if goal.prefer is some(prefer) { return settling.find_candidate(goal, samples, prefer) }
+
+  // A plain search ends at its first answer, so only the newest sample can be one.
+  if not samples[latest].is_answer(goal) { return none }
+  Candidate { answer: answer_at(samples, latest) }
 }

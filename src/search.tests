@@ -1,4 +1,5 @@
 import random
+import ./decimals { round }
 import ./diagnosis { Reason }
 import ./goal { Preference, Terms }
 import ./samples { Gap }

@@ -5,10 +5,11 @@
 // searches need, and none of them could finish.
 part session_rules
 
+import ./answer { Answer }
 import ./diagnosis { Diagnosis }
 import ./goal { Goal, Terms }
 import ./protocol { Cause, Refusal, Reply, Request }
-import ./search { Answer, Search }
+import ./search { Search }
 import ./truth { is_final, is_true_diagnosis, is_true_preferred_answer, is_true_rounded_answer }
 
 pub const max_stacks = 1000

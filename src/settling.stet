@@ -1,4 +1,5 @@
 // Once a search has an answer, follows its run of answers to the end that the caller prefers.
+import ./answer { Answer, Candidate, answer_at }
 import ./between
 import ./closing
 import ./goal { Goal, Preference }
@@ -6,8 +7,18 @@ import ./samples { Sample, are_in_order, are_within, gap_after, is_available }
 import ./truth { is_preferred, is_settled, meets }
 import ./widening
 
+// Returns none until there's an answer.
+pub fn find_candidate(goal: Goal, samples: [Sample], prefer: Preference) -> Candidate? {
+  proved require are_within(samples, goal), are_in_order(samples)
+
+  best = try find_answer(goal, samples, prefer)
+  further = next_input(goal, samples, prefer, best)
+  answer = Answer { ..answer_at(samples, best), settled: further is none }
+  Candidate { answer, next_input: further }
+}
+
 // Returns the position of the lowest or the highest answer, if there is one.
-pub fn find_answer(goal: Goal, samples: [Sample], prefer: Preference) -> Int? {
+fn find_answer(goal: Goal, samples: [Sample], prefer: Preference) -> Int? {
   proved require are_in_order(samples)
   claim if result is some(at) {
     0 <= at < samples.size and is_preferred(goal, samples, prefer, samples[at])
@@ -23,7 +34,7 @@ pub fn find_answer(goal: Goal, samples: [Sample], prefer: Preference) -> Int? {
 
 // Returns an input between the answer at this position and the sample or limit beyond it. If
 // there's none, the answer is settled.
-pub fn next_input(goal: Goal, samples: [Sample], prefer: Preference, at: Int) -> F64? {
+fn next_input(goal: Goal, samples: [Sample], prefer: Preference, at: Int) -> F64? {
   proved require are_within(samples, goal), are_in_order(samples), 0 <= at < samples.size
   claim if result is some(input) { is_available(goal, samples, input) }
   claim (result is none) == is_settled(goal, samples, prefer, samples[at].input)

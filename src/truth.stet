@@ -1,11 +1,11 @@
 // What makes a diagnosis, or a preferred or rounded answer, true, as README.md puts it. Only claims
 // use this, and it calls none of the code that it judges. It takes `round` as given.
+import ./answer { Answer }
 import ./between { are_neighbors }
 import ./decimals { has_places, round }
 import ./diagnosis { Diagnosis, Reason }
 import ./goal { Goal, Preference }
 import ./samples { Gap, Sample, all_miss, is_available, is_exhausted, is_untried }
-import ./search { Answer }
 
 // Whether a search with no answer may end with this diagnosis.
 pub spec fn is_true_diagnosis(diagnosis: Diagnosis, goal: Goal, samples: [Sample]) -> Bool {
