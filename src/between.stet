@@ -32,6 +32,13 @@ pub fn nearest(grid: Grid?, low: F64, high: F64, guess: F64) -> F64? {
   if above < high { nearer(input, below, above) } else { below }
 }
 
+// Like `nearest`, but it also returns none if the guess itself isn't inside.
+pub fn nearest_if_inside(grid: Grid?, low: F64, high: F64, guess: F64) -> F64? {
+  proved require are_covered(grid, low, high)
+
+  if low < guess < high { nearest(grid, low, high, guess) } else { none }
+}
+
 pub fn middle(grid: Grid?, low: F64, high: F64) -> F64? {
   proved require are_covered(grid, low, high)
 

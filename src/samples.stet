@@ -110,6 +110,14 @@ pub fn gap_after(samples: [Sample], at: Int) -> Gap {
 
 pub fn Gap.width(self) -> F64 { @high - @low }
 
+// Returns the gap's width as a share of its distance from the start, with a bias toward near gaps.
+// Without this measure, wide limits would leave no tries for the inputs that the caller expects.
+// All gaps within `radius` of the start count as equally near.
+pub fn Gap.width_near_start(self, goal: Goal, radius: F64) -> F64 {
+  distance = max(max(@high - goal.start, goal.start - @low), radius)
+  if distance.is_finite() { @width() / distance / (1.0 + distance.ln() - radius.ln()) } else { 0.0 }
+}
+
 // Returns whether the gap's ends agree to about four digits. Near zero, it goes by `scale`.
 pub fn Gap.is_narrow(self, scale: F64) -> Bool { @width() < max(@low.abs(), scale) / 4096.0 }
 

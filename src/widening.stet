@@ -3,8 +3,6 @@ import ./between
 import ./goal { Goal }
 import ./samples { Sample, are_in_order, are_within, is_available }
 
-const doublings_from_zero = 24  // from a tenth to about a million
-
 // Returns an input beyond all the samples, or none if they reach both limits.
 pub fn next_input(goal: Goal, samples: [Sample]) -> F64? {
   proved require are_within(samples, goal), are_in_order(samples)
@@ -29,8 +27,12 @@ pub fn above(goal: Goal, highest: F64) -> F64? {
   }
 
   if highest == goal.high { return none }
-  inside(goal, highest, goal.high, goal.start + next_distance(goal, highest - goal.start))
-    else goal.high
+  between.nearest_if_inside(
+    goal.grid,
+    highest,
+    goal.high,
+    goal.start + next_distance(goal, highest - goal.start),
+  ) else goal.high
 }
 
 pub fn below(goal: Goal, lowest: F64) -> F64? {
@@ -42,37 +44,12 @@ pub fn below(goal: Goal, lowest: F64) -> F64? {
   }
 
   if lowest == goal.low { return none }
-  inside(goal, goal.low, lowest, goal.start - next_distance(goal, goal.start - lowest))
-    else goal.low
-}
-
-// A start that's almost zero may show the formula's scale, or be what rounding left of a zero.
-// Widening from it leaps over the inputs of an everyday size, so this returns the next of those,
-// doubling out from zero on both sides. It returns none for any other start.
-pub fn next_from_zero(goal: Goal, samples: [Sample]) -> F64? {
-  claim if result is some(input) { is_available(goal, samples, input) }
-
-  var size = goal.scale_from(0.0)
-  if goal.scale() >= size / 1e6 or goal.low == goal.high { return none }
-  for _ in 0..doublings_from_zero {
-    for guess in [size, -size] {
-      if inside(goal, goal.low, goal.high, guess) is some(input)
-          and samples.all(sample => sample.input != input) {
-        return input
-      }
-    }
-
-    size *= 2.0
-  }
-
-  none
-}
-
-// Returns an allowed input near the guess, if that lies between the two.
-fn inside(goal: Goal, low: F64, high: F64, guess: F64) -> F64? {
-  proved require goal.low <= low < high <= goal.high
-
-  if low < guess < high { between.nearest(goal.grid, low, high, guess) } else { none }
+  between.nearest_if_inside(
+    goal.grid,
+    goal.low,
+    lowest,
+    goal.start - next_distance(goal, goal.start - lowest),
+  ) else goal.low
 }
 
 // Follows the end that's nearer the target. In a tie, the two sides take turns.
