@@ -4,6 +4,7 @@ import ./goal { Goal }
 import ./samples {
   Crossing, Sample, are_in_order, are_within, best_gap, gap_after, is_available, wider,
 }
+import ./turns
 
 // A formula can mislead the estimates again and again, so after this many evaluations a search with
 // a step just halves. That takes at most 51 more, to trap an answer and settle it too, and widening
@@ -59,19 +60,19 @@ pub fn looks_blocked(samples: [Sample], crossing: Crossing) -> Bool {
   true
 }
 
-// The errors may be scattered, or solid, or have an island among them, so three moves take turns:
-// aim through them, move one of the crossing's ends inward, and look in the widest gap. The aim
-// is a little off, because a formula may fail just where it meets the target.
+// It moves one of the crossing's ends inward, unless another move has the turn and an input to try.
+// The aim is a little off, because a formula may fail just where it meets the target.
 fn next_among_errors(goal: Goal, samples: [Sample], crossing: Crossing) -> F64? {
   proved require are_within(samples, goal), crossing.fits(samples)
 
   edge = try wider(goal, gap_after(samples, crossing.left), gap_after(samples, crossing.right - 1))
   inside = samples[crossing.left..crossing.right + 1]
-  probe = match samples.size % 5 {
-    0 => untried_near(goal, inside, estimate(goal.target - goal.tolerance / 2.0, samples, crossing))
-    2 => untried_near(goal, inside, estimate(goal.target + goal.tolerance / 2.0, samples, crossing))
-    4 => best_gap(goal, inside, gap => gap.width())?.middle(goal)
-    else => none
+  margin = goal.tolerance / 2.0
+  probe = match turns.among_errors(samples) {
+    :aim_under => untried_near(goal, inside, estimate(goal.target - margin, samples, crossing))
+    :aim_over => untried_near(goal, inside, estimate(goal.target + margin, samples, crossing))
+    :split_widest => best_gap(goal, inside, gap => gap.width())?.middle(goal)
+    :move_end => none
   }
 
   probe else between.split(goal.grid, edge.low, edge.high, goal.scale())

@@ -4,6 +4,7 @@ import ./goal { Goal }
 import ./samples {
   Gap, Sample, are_in_order, are_within, best_gap, find_nearest, is_available, is_vacant, wider,
 }
+import ./turns { DipMove }
 
 // A run of level samples, often just one, that's nearer the target than those on both sides of it.
 // The formula may turn around there, or go on to meet the target just before it begins to fail. If
@@ -20,7 +21,7 @@ spec fn Dip.fits(self, goal: Goal, samples: [Sample]) -> Bool {
 }
 
 // Every dip gets a rough look before the nearest one is followed all the way down.
-pub fn next_input(goal: Goal, samples: [Sample]) -> F64? {
+pub fn next_input(goal: Goal, samples: [Sample], move: DipMove) -> F64? {
   proved require are_within(samples, goal), are_in_order(samples)
   claim if result is some(input) { is_available(goal, samples, input) }
 
@@ -30,12 +31,12 @@ pub fn next_input(goal: Goal, samples: [Sample]) -> F64? {
   leads = if rough.is_empty() { dips } else { rough }
   best = leads[try find_nearest(goal, leads.map(dip => samples[dip.first]))]
 
-  // Half of the turns narrow the dip's edges, however wide it is.
-  if samples.size % 4 != 0 and best.edge is some(gap) {
+  // The edges have turns of their own, so that they're narrowed however wide the dip is.
+  if move is :narrow_edge and best.edge is some(gap) {
     return between.split(goal.grid, gap.low, gap.high, scale)
   }
 
-  // The rest look for its bottom. A parabola is quick on a smooth curve but can stall on others.
+  // Otherwise look for its bottom. A parabola is quick on a smooth curve but can stall on others.
   if best.first == best.last and turning_point(goal, samples, best.first) is some(input) {
     return input
   }

@@ -4,6 +4,7 @@ import ./between
 import ./dips
 import ./goal { Goal }
 import ./samples { Sample, are_in_order, are_within, best_gap, has_no_gaps, is_available }
+import ./turns
 
 // A start counts as almost zero if its scale is this many times smaller than that of zero itself.
 // With everyday limits, that's a start under 1e-6.
@@ -16,18 +17,16 @@ pub fn next_input(goal: Goal, samples: [Sample]) -> F64? {
   claim if result is some(input) { is_available(goal, samples, input) }
   claim if result is none { has_no_gaps(goal, samples) }
 
-  // Every other turn follows a lead. The rest cover the range, in case the leads are all false.
-  turn = samples.size
-  if turn % 2 == 0 and dips.next_input(goal, samples) is some(input) { return input }
-
-  // These tries take the widest gaps' turns and not the start's, since the answer may really be
-  // tiny.
-  if turn % 4 < 2 and next_from_zero(goal, samples) is some(input) { return input }
-  best_gap(goal, samples, gap => if turn % 4 < 2 {
-    gap.width()
-  } else {
-    gap.width_near_start(goal, goal.scale())
-  })?.middle(goal)
+  turn = turns.exploring(samples)
+  if turn.dip is some(move) and dips.next_input(goal, samples, move) is some(input) { return input }
+  match turn.cover {
+    // The tries from zero take these turns and not the start's, since the answer may really be
+    // tiny.
+    :whole_range =>
+      next_from_zero(goal, samples) else best_gap(goal, samples, gap => gap.width())?.middle(goal)
+    :near_start =>
+      best_gap(goal, samples, gap => gap.width_near_start(goal, goal.scale()))?.middle(goal)
+  }
 }
 
 // A start that's almost zero may show the formula's scale, or be what rounding left of a zero.

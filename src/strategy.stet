@@ -7,6 +7,7 @@ import ./samples {
   Crossing, Sample, are_in_order, are_within, best_gap, crossings, exhausted_without_gaps,
   is_available, is_exhausted,
 }
+import ./turns
 import ./widening
 
 // Returns an input that hasn't been tried, or none if there's nothing left to try.
@@ -28,8 +29,10 @@ pub fn next_input(goal: Goal, samples: [Sample]) -> F64? {
   close_in(goal, samples, promising)
     else widening.next_input(goal, samples)
     else close_in(goal, samples, trapped)
-    else look_for_island(goal, samples)
-    else exploring.next_input(goal, samples)
+    else match turns.last_resort(samples) {
+      :look_for_island => look_for_island(goal, samples) else exploring.next_input(goal, samples)
+      :explore => exploring.next_input(goal, samples)
+    }
 }
 
 // Narrows the first of the crossings that still can be.
@@ -45,13 +48,12 @@ fn close_in(goal: Goal, samples: [Sample], trapped: [Crossing]) -> F64? {
   none
 }
 
-// A crossing's errors may have an island of values among them, so every third turn looks there, in
-// the crossing that has had the fewest tries. Exploring would spread its own over the whole range.
+// A crossing's errors may have an island of values among them, so this looks there, in the crossing
+// that has had the fewest tries. Exploring would spread its own over the whole range.
 fn look_for_island(goal: Goal, samples: [Sample]) -> F64? {
   proved require are_within(samples, goal), are_in_order(samples)
   claim if result is some(input) { is_available(goal, samples, input) }
 
-  if samples.size % 3 != 0 { return none }
   for crossing in crossings(goal, samples).sorted_by(crossing => crossing.error_count()) {
     inside = samples[crossing.left..crossing.right + 1]
     if best_gap(goal, inside, gap => gap.width()) is some(gap) { return gap.middle(goal) }
