@@ -102,14 +102,24 @@ fn nearest_of(goal: Goal, samples: [Sample], all: [Crossing]) -> Crossing? {
     all.is_empty()
   }
 
-  ends = List.filled_by(all.size * 2, at => all[at / 2].end(samples, at % 2 == 0))
-  at = try find_nearest(goal, ends)
-  prove every i in 0..all.size {
-    identical(ends[2 * i], samples[all[i].left])
-      and identical(ends[2 * i + 1], samples[all[i].right])
+  // Both ends of each are compared. They can tie by rounding, and yet only one of them be nearer
+  // than the best so far.
+  var best = try all.first()
+  var nearest = samples[best.left]
+  for at, crossing in all {
+    invariant all.has(best)
+    invariant identical(nearest, samples[best.left]) or identical(nearest, samples[best.right])
+    invariant every earlier in 0..at {
+      not samples[all[earlier].left].is_nearer(nearest, goal)
+        and not samples[all[earlier].right].is_nearer(nearest, goal)
+    }
+
+    (left, right) = (samples[crossing.left], samples[crossing.right])
+    if left.is_nearer(nearest, goal) { (best, nearest) = (crossing, left) }
+    if right.is_nearer(nearest, goal) { (best, nearest) = (crossing, right) }
   }
 
-  all[at / 2]
+  best
 }
 
 spec fn comes_as_near(goal: Goal, samples: [Sample], best: Crossing, other: Crossing) -> Bool {

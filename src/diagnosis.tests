@@ -29,6 +29,11 @@ test "crossings whose distances round to the same float are told apart" {
   expect reason_after([1e-30, 1e9, 1e-20]) == :still_closing(Gap { low: 1.0, high: 2.0 })
 }
 
+// All three are 5 from the target in floats, but the last is nearer than the first.
+test "an end that ties with the other end of its crossing still counts" {
+  expect reason_after([1e-30, 10.0, 1e-20]) == :still_closing(Gap { low: 1.0, high: 2.0 })
+}
+
 test "in a tie, the lowest crossing is described" {
   expect reason_after([4.0, 6.0, 4.0, 6.0]) == :still_closing(Gap { low: 0.0, high: 1.0 })
 }

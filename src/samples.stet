@@ -202,10 +202,6 @@ pub fn Crossing.span(self, samples: [Sample]) -> Gap {
   Gap { low: samples[@left].input, high: samples[@right].input }
 }
 
-pub fn Crossing.end(self, samples: [Sample], is_left: Bool) -> Sample {
-  samples[if is_left { @left } else { @right }]
-}
-
 pub fn Crossing.miss(self, goal: Goal, samples: [Sample]) -> F64 {
   min(samples[@left].miss(goal), samples[@right].miss(goal))
 }
