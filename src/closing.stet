@@ -2,7 +2,8 @@
 import ./between
 import ./goal { Goal }
 import ./samples {
-  Crossing, Sample, are_in_order, are_within, best_gap, gap_after, is_available, wider,
+  Crossing, Sample, are_in_order, are_within, best_gap, gap_after, is_available, open_gap_after,
+  wider,
 }
 import ./turns
 
@@ -65,7 +66,10 @@ pub fn looks_blocked(samples: [Sample], crossing: Crossing) -> Bool {
 fn next_among_errors(goal: Goal, samples: [Sample], crossing: Crossing) -> F64? {
   proved require are_within(samples, goal), crossing.fits(samples)
 
-  edge = try wider(goal, gap_after(samples, crossing.left), gap_after(samples, crossing.right - 1))
+  edge = try wider(
+    open_gap_after(goal, samples, crossing.left),
+    open_gap_after(goal, samples, crossing.right - 1),
+  )
   inside = samples[crossing.left..crossing.right + 1]
   margin = goal.tolerance / 2.0
   probe = match turns.among_errors(samples) {

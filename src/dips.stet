@@ -2,7 +2,8 @@
 import ./between
 import ./goal { Goal }
 import ./samples {
-  Gap, Sample, are_in_order, are_within, best_gap, find_nearest, is_available, is_vacant, wider,
+  Gap, Sample, are_in_order, are_within, best_gap, find_nearest, has_open_gap, is_available,
+  is_vacant, open_gap_after, wider,
 }
 import ./turns { DipMove }
 
@@ -66,17 +67,18 @@ fn dip_at(goal: Goal, samples: [Sample], first: Int, last: Int) -> Dip? {
 
   // Ground that's level from one limit to the other leads nowhere.
   if first == 0 and last == samples.size - 1 { return none }
-  (left, right) = (samples[first], samples[last])
-  before = samples.get(first - 1) else Sample { ..left, value: none }
-  after = samples.get(last + 1) else Sample { ..right, value: none }
-  if not (left.is_nearer(before, goal) and right.is_nearer(after, goal)) { return none }
 
-  edge = wider(
-    goal,
-    Gap { low: before.input, high: left.input },
-    Gap { low: right.input, high: after.input },
-  )
-  if edge is none and best_gap(goal, samples[first..last + 1], _ => 0.0) is none { return none }
+  // A run at either end of the samples has only one neighbor to be nearer than.
+  if samples.get(first - 1) is some(before) and not samples[first].is_nearer(before, goal) {
+    return none
+  }
+
+  if samples.get(last + 1) is some(after) and not samples[last].is_nearer(after, goal) {
+    return none
+  }
+
+  edge = wider(open_gap_after(goal, samples, first - 1), open_gap_after(goal, samples, last))
+  if edge is none and not has_open_gap(goal, samples[first..last + 1]) { return none }
   Dip { first, last, edge }
 }
 

@@ -175,12 +175,30 @@ pub fn best_gap(goal: Goal, samples: [Sample], score: fn(Gap) -> F64) -> Gap? {
   best
 }
 
-// Returns the wider of two gaps, or none if both are empty.
-pub fn wider(goal: Goal, a: Gap, b: Gap) -> Gap? {
-  proved require a.is_within(goal), b.is_within(goal)
+// Returns the gap after the sample at this position, or none if it's empty or there's no such gap.
+pub fn open_gap_after(goal: Goal, samples: [Sample], at: Int) -> Gap? {
+  proved require are_within(samples, goal)
 
-  if a.is_empty(goal) and b.is_empty(goal) { return none }
-  if b.is_empty(goal) or (not a.is_empty(goal) and a.width() >= b.width()) { a } else { b }
+  if not (0 <= at < samples.size - 1) { return none }
+  gap = gap_after(samples, at)
+  if gap.is_empty(goal) { none } else { gap }
+}
+
+pub fn has_open_gap(goal: Goal, samples: [Sample]) -> Bool {
+  proved require are_within(samples, goal)
+
+  for at in 0..samples.size - 1 {
+    if not gap_after(samples, at).is_empty(goal) { return true }
+  }
+
+  false
+}
+
+// Returns the wider of the gaps that there are, or the first in a tie.
+pub fn wider(a: Gap?, b: Gap?) -> Gap? {
+  first = a else return b
+  second = b else return a
+  if first.width() >= second.width() { first } else { second }
 }
 
 // The positions of two samples on opposite sides of the target, with at most errors between them.
