@@ -106,28 +106,14 @@ pub fn Goal.new(terms: Terms) -> Goal {
   claim result.is_for(terms)
 
   Terms { target, start, low, high, tolerance, evaluations, prefer, decimals, .. } = terms
-  grid = terms.grid() else return Goal {
-    target,
-    start,
-    low,
-    high,
-    tolerance,
-    evaluations,
-    grid: none,
-    prefer,
-    decimals,
-  }
-
+  as_given = Goal { target, start, low, high, tolerance, evaluations, grid: none, prefer, decimals }
+  grid = terms.grid() else return as_given
   Goal {
-    target,
+    ..as_given,
     start: grid.nearest(start, low, high),
     low: grid.around(low).1,
     high: grid.around(high).0,
-    tolerance,
-    evaluations,
     grid,
-    prefer,
-    decimals,
   }
 }
 
