@@ -2,6 +2,8 @@
 import ./decimals { max_places }
 import ./grid { Grid, are_covered, is_on }
 
+// The claims here write 1000 and 9 for this and `max_places` on purpose. Their numbers come from
+// README.md, so a slip in a constant fails a proof, and doesn't change the claim along with it.
 pub const max_evaluations = 1000
 
 // Which answer to look for, if several inputs meet the target.

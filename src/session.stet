@@ -12,6 +12,8 @@ import ./protocol { Cause, Refusal, Reply, Request }
 import ./search { Search }
 import ./truth { is_final, is_true_diagnosis, is_true_preferred_answer, is_true_rounded_answer }
 
+// The claims write 1000 and 16 for these on purpose. Their numbers come from README.md, so a slip
+// in a constant fails a proof, and doesn't change the claim along with it.
 pub const max_stacks = 1000
 pub const max_depth = 16
 

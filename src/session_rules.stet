@@ -1,4 +1,5 @@
-// The terms in which session.stet states its claims. None of this runs.
+// The terms in which session.stet states its claims. None of this runs. It has README.md's
+// numbers, and not the code's constants, so that it can catch a slip in one.
 part of session
 
 // Whether this reply is an answer that the request earned: the request gives the result for the

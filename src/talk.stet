@@ -33,7 +33,8 @@ pub fn handle_connection(edit connection: listener.Connection) {
   claim Session.endings.calls.size <= 1
   claim before Session.handle(_, _) { Session.endings never called }
 
-  // Each connection draws its own tickets, with the odds that README.md gives.
+  // Each connection draws its own tickets, with the odds that README.md gives. The number is
+  // written out, so that the claim can catch a slip in `ticket_bases`.
   claim before Session.new(base) {
     last random_id(limit) returned drawn and base == drawn and limit == 100_000_000_000_000
   }

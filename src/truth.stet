@@ -1,5 +1,6 @@
 // What makes a diagnosis, or a preferred or rounded answer, true, as README.md puts it. Only claims
-// use this, and it calls none of the code that it judges. It takes `round` as given.
+// use this, and it calls none of the code that it judges. It takes `round` as given. It has
+// README.md's numbers, and not the code's constants, so that it can catch a slip in one.
 import ./answer { Answer }
 import ./between { are_neighbors }
 import ./decimals { has_places, round }
