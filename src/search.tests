@@ -1,162 +1,11 @@
 import random
+import ./caller {
+  Run, ends_both_ways, expect_found_both_ways, expect_root, index_of, multiple, reason, run,
+}
+import ./calls { draw, draw_range, error, everyday_terms, random_steps, unlimited, usual, whole }
 import ./decimals { round }
-import ./diagnosis { Reason }
 import ./goal { Preference, Terms }
 import ./samples { Gap }
-
-const usual = Terms {
-  target: 0.0,
-  start: 1.0,
-  low: -1e6,
-  high: 1e6,
-  tolerance: 1e-9,
-  evaluations: 200,
-}
-
-const unlimited = Terms { ..usual, low: F64.min_value(), high: F64.max_value() }
-
-data Run { tried: List<F64>, end: Progress }
-
-// Plays the caller, and checks the rules that hold for every search.
-fn run(terms: Terms, formula: fn(F64) -> F64) -> Run {
-  var search = Search(Goal(terms)), tried = List<F64>(), values = List<(F64, F64)>()
-  loop {
-    input = search.input
-    expect terms.low <= input <= terms.high
-    if terms.step is some(step) {
-      expect input.bits() == multiple(step, index_of(step, input)).bits()
-    }
-
-    expect not tried.has(input)
-    tried.push(input)
-    expect tried.size <= terms.evaluations
-
-    value = formula(input)
-    if value.is_finite() { values.push((input, value)) }
-    progress = search.advance(value)
-    best = best_answer(terms, tried, values)
-    is_over = best is some(answer)
-      and ((answer.settled != false and not awaits_rounding(terms, tried, answer))
-        or tried.size == terms.evaluations)
-    expect (progress is :found(_)) == is_over
-    if progress is :found(answer) { expect answer == best }
-    expect (progress is :failed(Diagnosis { reason: :between_steps(_, _), .. }))
-      == (best is none and not step_pairs(terms, values).is_empty())
-    if progress is :failed(diagnosis) { expect_true(diagnosis, terms, tried, values) }
-    :continues(next) = progress else return Run { tried, end: progress }
-    search = next
-  }
-}
-
-// Returns the answer so far, from the caller's own record.
-fn best_answer(terms: Terms, tried: [F64], values: [(F64, F64)]) -> Answer? {
-  answers = values.filter(((_, value)) => (value - terms.target).abs() <= terms.tolerance)
-  if terms.decimals is some(places) {
-    first = try answers.first()
-    short = answers.first_where(((input, _)) => input == round(first.0, places))
-    (input, value) = short else first
-    return Answer { input, value, evaluations: tried.size, rounded: short is not none }
-  }
-
-  direction = if terms.prefer == :highest { 1 } else { -1 }
-  (input, value) = try answers.max_by(((input, _)) => input * F64(direction))
-  settled = terms.prefer.map(
-    _ => is_at_limit(terms, input, direction) or tried.has(beside(terms, input, direction))
-  )
-  Answer { input, value, evaluations: tried.size, settled }
-}
-
-fn awaits_rounding(terms: Terms, tried: [F64], answer: Answer) -> Bool {
-  short = round(answer.input, terms.decimals else return false)
-  answer.rounded == false and terms.low <= short <= terms.high and not tried.has(short)
-}
-
-// The caller's own idea of a step's multiples, which it works out in decimal.
-fn multiple(step: F64, index: Int) -> F64 {
-  (digits, exponent) = step.decimal_digits() else panic("not finite")
-  F64.from_decimal(digits * index, exponent)
-}
-
-fn index_of(step: F64, input: F64) -> Int { (input / step).round().to_int() else panic("too far") }
-
-// Whether there's no allowed input beyond this one, in a direction that's -1 or 1.
-fn is_at_limit(terms: Terms, input: F64, direction: Int) -> Bool {
-  not (terms.low <= beside(terms, input, direction) <= terms.high)
-}
-
-fn beside(terms: Terms, input: F64, direction: Int) -> F64 {
-  step = terms.step else return input.nextafter(F64(direction) * F64.infinity())
-  multiple(step, index_of(step, input) + direction)
-}
-
-// Returns the neighboring allowed inputs that have results on opposite sides, lowest first.
-fn step_pairs(terms: Terms, values: [(F64, F64)]) -> List<[(F64, F64); 2]> {
-  if terms.step is none { return [] }
-  sorted = values.sorted_by(((input, _)) => input)
-  List
-    .filled_by(max(sorted.size - 1, 0), at => [sorted[at], sorted[at + 1]])
-    .filter(
-      ([a, b]) => (a.1 < terms.target) != (b.1 < terms.target) and beside(terms, a.0, 1) == b.0
-    )
-}
-
-// Checks a diagnosis against the caller's own record, in the words of README.md.
-fn expect_true(diagnosis: Diagnosis, terms: Terms, tried: [F64], values: [(F64, F64)]) {
-  expect diagnosis.evaluations == tried.size
-  expect (diagnosis.reason is :all_errors) == values.is_empty()
-  expect (diagnosis.closest is none) == values.is_empty()
-  if diagnosis.closest is some(Sample { input, value: some(value), .. }) {
-    expect values.has((input, value))
-    expect values.all(((_, other)) => (other - terms.target).abs() >= (value - terms.target).abs())
-    expect not values.any(
-      ((_, other)) => min(value, terms.target) < other < max(value, terms.target)
-    )
-  }
-
-  under = values.filter(((_, value)) => value < terms.target).map(((input, _)) => input)
-  over = values.filter(((_, value)) => value > terms.target).map(((input, _)) => input)
-  match diagnosis.reason {
-    :between_steps(from, to) => {
-      [a, b] = step_pairs(terms, values).min_by(pair => nearest_crossing(terms, pair) else 0.0)
-        else panic("there's no such pair")
-      expect from.input == a.0 and from.value == a.1 and to.input == b.0 and to.value == b.1
-    }
-    :jump(Gap { low, high })
-        | :errors_at_crossing(Gap { low, high })
-        | :still_closing(Gap { low, high }) => {
-      expect low < high
-      expect (under.has(low) and over.has(high)) or (over.has(low) and under.has(high))
-      expect not values.any(((input, _)) => low < input < high)
-      expect (diagnosis.reason is :jump(_)) == (beside(terms, low, 1) == high)
-      expect (diagnosis.reason is :errors_at_crossing(_)) == tried.any(input => low < input < high)
-      expect nearest_crossing(terms, values.filter(((input, _)) => low <= input <= high))
-        == nearest_crossing(terms, values)
-    }
-    :no_crossing | :still_widening => {
-      expect under.is_empty() or over.is_empty()
-      expect (diagnosis.reason is :no_crossing)
-        == [-1, 1].all(way => tried.any(input => is_at_limit(terms, input, way)))
-    }
-    :all_errors => {}
-  }
-}
-
-// Returns how near the target the values come, among those at either end of a crossing.
-fn nearest_crossing(terms: Terms, values: [(F64, F64)]) -> F64? {
-  offsets = values.sorted_by(((input, _)) => input).map(((_, value)) => value - terms.target)
-  var misses = List<F64>()
-  for at in 1..offsets.size {
-    if offsets[at - 1].sign() != offsets[at].sign() {
-      misses.extend([offsets[at - 1].abs(), offsets[at].abs()])
-    }
-  }
-
-  misses.min()
-}
-
-fn reason(terms: Terms, formula: fn(F64) -> F64) -> Reason? {
-  if run(terms, formula).end is :failed(diagnosis) { diagnosis.reason } else { none }
-}
 
 test "a start that meets the target is the answer" {
   expect run(usual, x => x - 1.0).end == :found(Answer { input: 1.0, value: 0.0, evaluations: 1 })
@@ -185,13 +34,6 @@ test "a search stops at its count of evaluations" {
 
 test "equal limits leave one input to try" {
   expect run(Terms { ..usual, low: 1.0, high: 1.0 }, _ => 1.0).tried == [1.0]
-}
-
-// Expects an answer near `root`, in at most `budget` evaluations.
-fn expect_root(terms: Terms, root: F64, budget: Int, formula: fn(F64) -> F64) {
-  end = run(terms, formula).end
-  expect end is :found(answer) and answer.input.is_near(root, root.abs() * 1e-4)
-  expect end is :found(answer) and answer.evaluations <= budget
 }
 
 test "a straight line is solved as soon as it's trapped" {
@@ -231,9 +73,6 @@ test "a jump across the target is never an answer, and is located exactly" {
 test "a search goes on past a jump, to a real crossing" {
   expect_root(usual, 500.0, 30, x => if x < 1.05 { -1.0 } else { 1.0 - x / 500.0 })
 }
-
-// In these tests, a NaN stands for any error of the formula's.
-const error = F64.nan()
 
 test "a search widens past a start that gives an error" {
   expect_root(Terms { ..usual, start: -3.0, target: 5.0 }, 148.413, 40, x => x.ln())
@@ -318,21 +157,6 @@ test "a window with no slope to lead to it is found" {
   expect_root(unlimited, 6.0, 200, x => if 5.0 < x < 7.0 { x - 6.0 } else { error })
 }
 
-// Returns a number between the two, with each order of magnitude as likely as any other.
-fn draw(edit rng: random.Rng, low: F64, high: F64) -> F64 {
-  (low.ln() + rng.float() * (high.ln() - low.ln())).exp()
-}
-
-// Returns how the call ends, and how its mirror image does.
-fn ends_both_ways(terms: Terms, formula: fn(F64) -> F64) -> [Progress; 2] {
-  mirrored = Terms { ..terms, start: -terms.start, low: -terms.high, high: -terms.low }
-  [run(terms, formula).end, run(mirrored, x => formula(-x)).end]
-}
-
-fn expect_found_both_ways(terms: Terms, formula: fn(F64) -> F64) {
-  for end in ends_both_ways(terms, formula) { expect end is :found(_) }
-}
-
 type EasyShape = line | two_roots | touching | bump | island
 
 // Each is zero at an input from half of `size` to twice it.
@@ -354,19 +178,6 @@ test "from a start that's almost zero, an easy answer is found, whether it's ord
   size = draw(edit rng, 1.0, 100.0) * (if is_tiny { start } else { 1.0 })
   terms = Terms { ..usual, start, low: if rng.below(2) == 0 { 0.0 } else { -1e6 } }
   expect_found_both_ways(terms, x => easy_formula(shape, size, x))
-}
-
-// Returns terms with an everyday start, limits of many sizes, and perhaps a step of a cent.
-fn everyday_terms(edit rng: random.Rng) -> Terms {
-  high = 10.0.powi(6 + rng.below(7))
-  Terms {
-    ..usual,
-    start: if rng.below(4) == 0 { 0.0 } else { draw(edit rng, 0.1, 1e5) },
-    low: if rng.below(2) == 0 { 0.0 } else { -high },
-    high,
-    tolerance: 1e-6,
-    step: if rng.below(2) == 0 { 0.01 } else { none },
-  }
 }
 
 test "a slope between flat ground and errors or a cliff is found, on either side" (seed: u64) {
@@ -469,8 +280,7 @@ test "the rules hold for noise of any size, within limits of any size" {
   var rng = random.new(each(0..200))
   for _ in 0..5 {
     size = 10.0.powi(rng.below(617) - 308)
-    [low, start, high] =
-      List.filled_by(3, _ => (rng.float() * 2.0 - 1.0) * size).sorted_by(x => x) else return
+    (low, start, high) = draw_range(edit rng, size)
     noise = 10.0.powi(rng.below(617) - 308)
     bias = rng.float()
     terms = Terms { ..usual, start, low, high, tolerance: 0.0, evaluations: 100 }
@@ -530,8 +340,6 @@ test "a rising curve of any shape is solved within 80 evaluations" {
   expect end is :found(answer) and answer.evaluations <= 80
 }
 
-const whole = Terms { ..usual, step: 1.0 }
-
 test "with a step, smooth curves are solved in a few evaluations" {
   cents = Terms { ..usual, start: 10.0, tolerance: 1e-6, step: 0.01 }
   expect_root(cents, 11.79, 8, price => (price - 4.0) * 800.0 - 6232.0)
@@ -557,17 +365,6 @@ test "with a step, any limits are reached within 25 evaluations" {
   start = each(0.0, step, -1.0, 12345.0, high, -high)
   tried = run(Terms { ..usual, start, low: -high, high, step, evaluations: 25 }, _ => 1.0).tried
   expect tried.has(-high) and tried.has(high)
-}
-
-// Returns terms with any step that's allowed, and limits of any size that needn't be multiples.
-fn random_steps(edit rng: random.Rng) -> Terms {
-  places = rng.below(10)
-  step = F64.from_decimal(1 + rng.below(10.pow(rng.below(4))), -places)
-  size = min(step * 10.0.pow(rng.float() * 18.0), F64.from_decimal(1, 15 - places))
-  [low, start, high] =
-    List.filled_by(3, _ => (rng.float() * 2.0 - 1.0) * size).sorted_by(x => x) else panic("three")
-  terms = Terms { ..usual, start, low, high, step }
-  if terms.flaw() == :no_steps { Terms { ..terms, low: -size, high: size } } else { terms }
 }
 
 test "with any step, the rules hold for noise" (seed: u64) {
@@ -713,8 +510,7 @@ test "a rounded input that has already missed isn't asked for again" {
 test "decimals change no diagnosis, and add at most one try to an answer" (seed: u64) {
   var rng = random.new(seed)
   size = 10.0.powi(rng.below(24) - 11)
-  [low, start, high] =
-    List.filled_by(3, _ => (rng.float() * 2.0 - 1.0) * size).sorted_by(x => x) else panic("three")
+  (low, start, high) = draw_range(edit rng, size)
   terms = Terms {
     ..usual,
     start,
