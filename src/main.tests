@@ -1,6 +1,7 @@
 // These tests run the real main on a simulated network and clock.
 import tasks
 import server/scenarios { checkpoint, close, send_sigterm, wait, write_bytes }
+import ./lines { input_found, play_through }
 
 fn with_server(scenario: fn()) {
   scenarios.run(main, settings: ["--listen", "127.0.0.1:8090"], scenario)
@@ -213,16 +214,10 @@ test "a search takes no result but the one that it's waiting for, from any conne
   })
 }
 
-// Runs a search to its answer as a plain, blocking caller would, and returns the input it found.
+// Runs a search to its answer, and returns the input that it found.
 fn solve(connection: Str, name: Str, target: F64, formula: fn(F64) -> F64) -> F64 {
-  var line = send(connection, "seek {name} target={target} start=1 low=0 high=1000\n")
-  while line.words().list() is ["try", _, ticket, input] {
-    value = formula(input.to_float() else panic("not a number"))
-    line = send(connection, "value {name} {ticket} {value}\n")
-  }
-
-  ["found", _, input, ..] = line.words().list() else panic("no answer: {line}")
-  input.trim_prefix("input=").to_float() else panic("not a number")
+  call = "target={target} start=1 low=0 high=1000"
+  input_found(play_through(line => send(connection, "{line}\n"), name, call, formula).1)
 }
 
 // The outer formula is a square root, which is itself found by a search.

@@ -1,11 +1,10 @@
 import ./decimals { round }
+import ./lines { ending, input_found, play, reply_to }
 import ./protocol
 
 const terms = "target=5 start=10 low=0 high=100"
 
-fn Session.say(edit self, line: Str) -> Text {
-  protocol.lines(@handle(protocol.parse_request(line) else panic("not a request")))
-}
+fn Session.say(edit self, line: Str) -> Text { reply_to(edit self, line) }
 
 test "searches are answered in any order" {
   var session = Session(0)
@@ -63,19 +62,6 @@ test "a diagnosis says where the crossing is, and what came closest" {
   expect session.say("value a 2 7")
     == "failed a still_closing from=10 to=11 closest=10 value=4 evaluations=2\n"
 }
-
-// Answers each `try` from the formula. Returns the inputs as they were sent, and the last line.
-fn play(call: Str, formula: fn(F64) -> F64) -> (List<Text>, Text) {
-  var session = Session(0), line = session.say("seek a {call}"), tries = List<Text>()
-  while line.words().list() is ["try", _, ticket, input] {
-    tries.push(input)
-    line = session.say("value a {ticket} {formula(input.to_float() else panic("not a number"))}")
-  }
-
-  (tries, line)
-}
-
-fn ending(call: Str, formula: fn(F64) -> F64) -> Text { play(call, formula).1 }
 
 test "the caller is told why each kind of formula had no answer" {
   expect ending(terms, x => if x < 20.0 { 3.0 } else { 9.0 })
@@ -191,12 +177,6 @@ test "a nested search that holds an answer is abandoned with its evaluation" {
 }
 
 fn margin(price: F64) -> F64 { -(price - 12.0) * (price - 48.0) }
-
-// Returns the input in a `found` line.
-fn input_found(line: Str) -> F64 {
-  ["found", _, input, ..] = line.words().list() else panic("no answer: {line}")
-  input.trim_prefix("input=").to_float() else panic("not a number")
-}
 
 test "a start that's almost zero finds the price that zero does" {
   start = each("0", "1e-99", "1e-300")
