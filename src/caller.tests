@@ -61,6 +61,12 @@ pub fn expect_found_both_ways(terms: Terms, formula: fn(F64) -> F64) {
   for end in ends_both_ways(terms, formula) { expect end is :found(_) }
 }
 
+// Returns the answer to the call and to its mirror image, whose input is turned back to match.
+pub fn answers_both_ways(terms: Terms, formula: fn(F64) -> F64) -> [Answer; 2] {
+  [:found(given), :found(mirrored)] = ends_both_ways(terms, formula) else panic("no answer")
+  [given, Answer { ..mirrored, input: -mirrored.input }]
+}
+
 // Returns the answer so far, from the caller's own record.
 fn best_answer(terms: Terms, tried: [F64], values: [(F64, F64)]) -> Answer? {
   answers = values.filter(((_, value)) => (value - terms.target).abs() <= terms.tolerance)

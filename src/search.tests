@@ -1,6 +1,7 @@
 import random
 import ./caller {
-  Run, ends_both_ways, expect_found_both_ways, expect_root, index_of, multiple, reason, run,
+  Run, answers_both_ways, ends_both_ways, expect_found_both_ways, expect_root, index_of, multiple,
+  reason, run,
 }
 import ./calls { draw, draw_range, error, everyday_terms, random_steps, unlimited, usual, whole }
 import ./decimals { round }
@@ -196,6 +197,36 @@ test "a slope between flat ground and errors or a cliff is found, on either side
     } else {
       expect end is :found(_)
     }
+  }
+}
+
+fn overtime_pay(hours: F64) -> F64 {
+  if hours > 60.0 { error } else { 30.0 * max(0.0, hours - 40.0) }
+}
+
+fn tax(income: F64) -> F64 {
+  if income > 50_270.0 { error } else { 0.2 * max(0.0, income - 12_570.0) }
+}
+
+const from_one = Terms { ..usual, low: 0.0, high: 10_000.0, tolerance: 1e-6 }
+
+test "overtime and tax are solved, whichever side their errors are on" {
+  for hours in answers_both_ways(Terms { ..from_one, target: 300.0 }, overtime_pay) {
+    expect (hours.input - 50.0).abs() <= 1e-7
+  }
+
+  for income in answers_both_ways(Terms { ..from_one, target: 3000.0, high: 1e7 }, tax) {
+    expect (income.input - 27_570.0).abs() <= 1e-5
+  }
+}
+
+test "a check cell that rounds its input is followed down to zero" {
+  for answer in answers_both_ways(from_one, x => (round(x, 2) - 19.99).abs()) {
+    expect round(answer.input, 2) == 19.99 and answer.value == 0.0
+  }
+
+  for end in ends_both_ways(from_one, x => (round(x, 2) - 19.995).abs()) {
+    expect end is :failed(Diagnosis { reason: :no_crossing, evaluations: 200, .. })
   }
 }
 

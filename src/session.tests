@@ -189,37 +189,6 @@ test "a start that's almost zero soon finds an answer that's as small" {
   expect line.starts_with("found ") and tries.size <= 20
 }
 
-fn overtime_pay(hours: F64) -> F64 {
-  if hours > 60.0 { F64.nan() } else { 30.0 * max(0.0, hours - 40.0) }
-}
-
-fn tax(income: F64) -> F64 {
-  if income > 50_270.0 { F64.nan() } else { 0.2 * max(0.0, income - 12_570.0) }
-}
-
-// Returns a call's start and limits. A `way` of -1 gives the mirror image.
-fn from_one(way: F64, limit: F64) -> Text {
-  "start={way} low={min(0.0, way * limit)} high={max(0.0, way * limit)}"
-}
-
-test "overtime and tax are solved, whichever side their errors are on" {
-  way = each(1.0, -1.0)
-  hours = input_found(ending("target=300 {from_one(way, 10_000.0)}", x => overtime_pay(way * x)))
-  expect (hours - way * 50.0).abs() <= 1e-7
-  income = input_found(ending("target=3000 {from_one(way, 1e7)}", x => tax(way * x)))
-  expect (income - way * 27_570.0).abs() <= 1e-5
-}
-
-test "a check cell that rounds its input is followed down to zero" {
-  way = each(1.0, -1.0)
-  call = "target=0 {from_one(way, 10_000.0)}"
-  line = ending(call, x => (round(way * x, 2) - 19.99).abs())
-  expect round(input_found(line), 2) == way * 19.99 and line.contains(" value=0 ")
-
-  missed = ending(call, x => (round(way * x, 2) - 19.995).abs())
-  expect missed.starts_with("failed a no_crossing ") and missed.ends_with(" evaluations=200\n")
-}
-
 test "a count that fills a given number of boxes is found" {
   line = ending("target=0 start=100 low=0 high=1e6 step=1", x => ((x / 12.0).ceil() - 68.0).abs())
   count = input_found(line)
