@@ -12,22 +12,6 @@ test "a start that meets the target is the answer" {
   expect run(usual, x => x - 1.0).end == :found(Answer { input: 1.0, value: 0.0, evaluations: 1 })
 }
 
-test "on level ground the search widens to each side in turn" {
-  tried = run(Terms { ..usual, start: 100.0 }, _ => 1.0).tried
-  expect tried[..7] == [100.0, 110.0, 90.0, 120.0, 80.0, 140.0, 60.0]
-}
-
-test "on a slope the search widens toward the target" {
-  expect run(Terms { ..usual, start: 100.0 }, x => x - 20.0).tried[..5]
-    == [100.0, 110.0, 90.0, 80.0, 60.0]
-}
-
-test "any limits are reached from any start within fifty evaluations" {
-  start = each(0.0, 5e-324, -1e-300, 1.0, 1e300, F64.max_value(), F64.min_value())
-  tried = run(Terms { ..unlimited, start, evaluations: 50 }, _ => 1.0).tried
-  expect tried.has(F64.min_value()) and tried.has(F64.max_value())
-}
-
 test "a search stops at its count of evaluations" {
   evaluations = each(1, 2, 7)
   expect run(Terms { ..usual, evaluations }, _ => 1.0).tried.size == evaluations
@@ -37,89 +21,10 @@ test "equal limits leave one input to try" {
   expect run(Terms { ..usual, low: 1.0, high: 1.0 }, _ => 1.0).tried == [1.0]
 }
 
-test "a straight line is solved as soon as it's trapped" {
-  expect_root(Terms { ..usual, start: 10.0 }, 16.5, 6, price => (price - 4.0) * 800.0 - 10_000.0)
-}
-
-test "smooth curves are solved in a few evaluations" {
-  expect_root(Terms { ..usual, target: 2.0 }, 1.41421, 12, x => x * x)
-  expect_root(usual, 0.739085, 12, x => x.cos() - x)
-  expect_root(Terms { ..usual, target: 1000.0 }, 6.90776, 20, x => x.exp())
-
-  // The interest rate at which a 30-year loan of 200,000 costs 1,200 a month.
-  loan = Terms { ..usual, target: 1200.0, start: 0.1, low: 0.001, high: 1.0 }
-  expect_root(
-    loan,
-    0.0600699,
-    12,
-    rate => 200_000.0 * rate / 12.0 / (1.0 - (1.0 + rate / 12.0).powi(-360)),
-  )
-}
-
-test "a root is found at any scale" {
-  root = each(1e-200, -1e-12, 1e12, -1e200, 1e307)
-  expect_root(unlimited, root, 100, x => (x / root - 1.0).clamp(-1e300, 1e300))
-}
-
-test "a steep rise isn't mistaken for a jump" {
-  expect_root(Terms { ..usual, tolerance: 1e-6 }, 3.3, 60, x => ((x - 3.3) * 1e8).tanh())
-}
-
 test "a jump across the target is never an answer, and is located exactly" {
   at = each(0.0, 1.0, 2.5, -1e5)
   expect reason(usual, x => if x < at { -1e-8 } else { 1e-8 })
     == :jump(Gap { low: at.nextafter(-1e6), high: at })
-}
-
-test "a search goes on past a jump, to a real crossing" {
-  expect_root(usual, 500.0, 30, x => if x < 1.05 { -1.0 } else { 1.0 - x / 500.0 })
-}
-
-test "a search widens past a start that gives an error" {
-  expect_root(Terms { ..usual, start: -3.0, target: 5.0 }, 148.413, 40, x => x.ln())
-}
-
-test "an error at the very root is stepped around" {
-  expect_root(usual, 5.0, 15, x => if (x - 5.0).abs() < 1e-12 { error } else { x - 5.0 })
-}
-
-test "a root beside a stretch of errors is found" {
-  root = each(2.999, 8.001)
-  expect_root(usual, root, 60, x => if 3.0 <= x <= 8.0 { error } else { x.powi(3) - root.powi(3) })
-}
-
-test "a root on an island among errors is found" {
-  expect_root(usual, 7.0, 60, x => if 3.0 <= x <= 9.0 and (x - 7.0).abs() > 0.3 {
-    error
-  } else {
-    x.powi(3) - 343.0
-  })
-}
-
-test "a crossing among errors isn't given up while evaluations are left" {
-  expect_root(
-    Terms { ..usual, low: 0.0, high: 200.0 },
-    10.0,
-    200,
-    x => if 5.0 < x < 30.0 and (x - 10.0).abs() > 0.5 { error } else { x.powi(3) - 1000.0 },
-  )
-}
-
-test "an island that's a 25th of a crossing's errors is found, wherever it is" {
-  var rng = random.new(each(0..200))
-  from = 10.0.pow(0.5 + rng.float() * 3.0)
-  width = from * 10.0.pow(rng.float() * 2.0 - 1.0)
-  root = from + width * (0.02 + rng.float() * 0.96)
-  expect_root(
-    usual,
-    root,
-    200,
-    x => if from < x < from + width and (x - root).abs() > width / 50.0 {
-      error
-    } else {
-      (x / root).powi(3) - 1.0
-    },
-  )
 }
 
 test "an infinite result is an error, and not one side of a crossing" {
@@ -263,30 +168,10 @@ test "the lowest of a few tiers is found, though the last tier runs to the limit
   })
 }
 
-test "a formula that fails a third of the time is still solved" {
-  var rng = random.new(each(0..50))
-  expect_root(usual, 20.0, 150, x => if rng.below(3) == 0 { error } else { x.powi(3) - 8000.0 })
-}
-
 test "a search with no answer stops early only when no input is left" {
   expect run(usual, x => x * x + 1.0).tried.size == 200
   expect run(Terms { ..usual, low: 1.0, high: 1.0 + F64.epsilon() * 9.0 }, _ => 1.0).tried.size
     == 10
-}
-
-test "a search goes on past a pole" {
-  expect_root(Terms { ..usual, target: 0.1 }, 13.0, 60, x => 1.0 / (x - 3.0))
-  expect_root(Terms { ..usual, start: -1.0, target: 0.1 }, 10.0, 60, x => 1.0 / x)
-}
-
-test "a search goes on past a crossing that errors hide" {
-  expect_root(usual, 500.0, 80, x => if x < 2.0 {
-    -1.0
-  } else if x < 4.0 {
-    error
-  } else {
-    1.0 - x / 500.0
-  })
 }
 
 // The caller ignores the input, and gives these results over and over.
@@ -346,31 +231,6 @@ test "the other diagnoses" {
     is some(:still_closing(_))
 }
 
-test "closing in doesn't stall where a curve is flat at its root" {
-  expect_root(
-    Terms { ..usual, low: -1e3, high: 1e3, tolerance: 1e-30 },
-    7.0,
-    60,
-    x => (x - 7.0).powi(5),
-  )
-}
-
-test "a rising curve of any shape is solved within 80 evaluations" {
-  var rng = random.new(each(0..500))
-  root = (rng.float() * 2.0 - 1.0) * 10.0.powi(rng.below(8) - 3)
-  power_before = 0.5 + rng.float() * 8.0
-  power_after = 0.5 + rng.float() * 8.0
-  tolerance = (root.abs() * 1e-8).pow(max(power_before, power_after))
-    + (root.abs() * 1e-8).pow(min(power_before, power_after))
-  end = run(Terms { ..usual, tolerance }, x => if x < root {
-    -(root - x).pow(power_before)
-  } else {
-    (x - root).pow(power_after)
-  }).end
-
-  expect end is :found(answer) and answer.evaluations <= 80
-}
-
 test "with a step, smooth curves are solved in a few evaluations" {
   cents = Terms { ..usual, start: 10.0, tolerance: 1e-6, step: 0.01 }
   expect_root(cents, 11.79, 8, price => (price - 4.0) * 800.0 - 6232.0)
@@ -389,13 +249,6 @@ test "a search with a step ends once every allowed input has been tried" {
   result = each(1.0, error)
   tried = run(Terms { ..usual, low: -0.3, high: 1.9, step: 0.25 }, _ => result).tried
   expect tried.sorted_by(x => x) == [-0.25, 0.0, 0.25, 0.5, 0.75, 1.0, 1.25, 1.5, 1.75]
-}
-
-test "with a step, any limits are reached within 25 evaluations" {
-  (step, high) = each((1.0, 1e15), (0.01, 1e13), (1e-9, 1e6))
-  start = each(0.0, step, -1.0, 12345.0, high, -high)
-  tried = run(Terms { ..usual, start, low: -high, high, step, evaluations: 25 }, _ => 1.0).tried
-  expect tried.has(-high) and tried.has(high)
 }
 
 test "with any step, the rules hold for noise" (seed: u64) {

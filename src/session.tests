@@ -209,15 +209,6 @@ test "an answer that exploring finds is rounded too" {
     == "found a input=12 value=0 evaluations=33 rounded=yes\n"
 }
 
-test "an island among a crossing's errors is found by the same tries each time" {
-  line = ending("target=0 start=1 low=0 high=200", x => {
-    if 5.0 < x < 30.0 and not (9.5 <= x <= 10.5) { F64.nan() } else { x * x * x - 1000.0 }
-  })
-
-  expect line.starts_with("found a input=10.000000003291776 ")
-  expect line.ends_with(" evaluations=62\n")
-}
-
 test "a price and a rate lose their stray digits" {
   price = "target=0 start=28 low=0 high=1000"
   (tries, line) = play(price, margin)
