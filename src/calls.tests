@@ -18,6 +18,9 @@ pub const whole = Terms { ..usual, step: 1.0 }
 // In the tests, a NaN stands for any error of the formula's.
 pub const error = F64.nan()
 
+// It's zero at prices of 12 and 48.
+pub fn margin(price: F64) -> F64 { -(price - 12.0) * (price - 48.0) }
+
 // Returns a number between the two, with each order of magnitude as likely as any other.
 pub fn draw(edit rng: random.Rng, low: F64, high: F64) -> F64 {
   (low.ln() + rng.float() * (high.ln() - low.ln())).exp()

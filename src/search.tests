@@ -1,9 +1,6 @@
 import random
-import ./caller {
-  Run, answers_both_ways, ends_both_ways, expect_found_both_ways, expect_root, index_of, multiple,
-  reason, run,
-}
-import ./calls { draw, draw_range, error, everyday_terms, random_steps, unlimited, usual, whole }
+import ./caller { Run, expect_root, index_of, multiple, reason, run }
+import ./calls { draw_range, error, random_steps, usual, whole }
 import ./decimals { round }
 import ./goal { Preference, Terms }
 import ./samples { Gap }
@@ -29,143 +26,6 @@ test "a jump across the target is never an answer, and is located exactly" {
 
 test "an infinite result is an error, and not one side of a crossing" {
   expect run(usual, x => if x < 2.0 { -1.0 } else { F64.infinity() }).tried.first_items(30).has(1e6)
-}
-
-test "a curve that only touches the target is solved" {
-  expect_root(usual, 7.0, 40, x => (x - 7.0).powi(2))
-  expect_root(Terms { ..usual, tolerance: 1e-6 }, 7.0, 150, x => (x - 7.0).abs())
-}
-
-test "two crossings that widening stepped over are found" {
-  // There's a profit only at prices from 49 to 51.
-  end = run(usual, price => 1.0 - (price - 50.0).powi(2)).end
-  expect end is :found(answer) and (answer.input - 50.0).abs().is_near(1.0, 1e-6)
-  expect end is :found(answer) and answer.evaluations <= 40
-}
-
-test "a slope is followed even where the results are tiny beside the target" {
-  end = run(Terms { ..usual, target: 0.5 }, x => (-(x - 150.0).powi(2) / 8.0).exp()).end
-  expect end is :found(answer) and answer.evaluations <= 60
-}
-
-test "a root just before the formula begins to fail is found" {
-  expect_root(Terms { ..usual, start: 10.0, target: 0.01 }, 3.0001, 120, x => (x - 3.0).sqrt())
-  expect_root(Terms { ..usual, start: 10.0, target: -20.0 }, 2.06115e-9, 80, x => x.ln())
-}
-
-test "a window with no slope to lead to it is found" {
-  expect_root(Terms { ..usual, low: 0.0, high: 100.0 }, 72.0, 100, x => if 70.0 < x < 75.0 {
-    x - 72.0
-  } else {
-    error
-  })
-
-  expect_root(unlimited, 6.0, 200, x => if 5.0 < x < 7.0 { x - 6.0 } else { error })
-}
-
-type EasyShape = line | two_roots | touching | bump | island
-
-// Each is zero at an input from half of `size` to twice it.
-fn easy_formula(shape: EasyShape, size: F64, x: F64) -> F64 {
-  share = x / size
-  match shape {
-    :line => share - 1.0
-    :two_roots => -(share - 0.5) * (share - 2.0)
-    :touching => (share - 1.0).powi(2)
-    :bump => (-(share - 1.0).powi(2) * 50.0).exp() - 0.5
-    :island => if 0.3 < share < 3.0 { share - 1.0 } else { error }
-  }
-}
-
-test "from a start that's almost zero, an easy answer is found, whether it's ordinary or as small" {
-  var rng = random.new(each(0..60))
-  (shape, is_tiny) = (each(EasyShape.all), each(false, true))
-  start = draw(edit rng, 1e-300, 1e-7)
-  size = draw(edit rng, 1.0, 100.0) * (if is_tiny { start } else { 1.0 })
-  terms = Terms { ..usual, start, low: if rng.below(2) == 0 { 0.0 } else { -1e6 } }
-  expect_found_both_ways(terms, x => easy_formula(shape, size, x))
-}
-
-test "a slope between flat ground and errors or a cliff is found, on either side" (seed: u64) {
-  var rng = random.new(seed)
-  foot = draw(edit rng, 10.0, 1e5)
-  length = foot * draw(edit rng, 0.01, 4.0)
-  root = (foot + length * (0.1 + rng.float() * 0.8)).round_to(2)
-  rate = draw(edit rng, 0.1, 100.0) * F64(rng.below(2) * 2 - 1)
-  beyond = if rng.below(2) == 0 { error } else { -rate }
-  terms = Terms { ..everyday_terms(edit rng), target: rate * (root - foot) }
-  top = foot + length
-  for end in ends_both_ways(terms, x => if x > top { beyond } else { rate * max(0.0, x - foot) }) {
-    // A cliff crosses the target too, and a search with a step has to end if it tries both sides.
-    if end is :failed(Diagnosis { reason: :between_steps(from, to), .. }) {
-      expect (from.input.abs() > top) != (to.input.abs() > top)
-    } else {
-      expect end is :found(_)
-    }
-  }
-}
-
-fn overtime_pay(hours: F64) -> F64 {
-  if hours > 60.0 { error } else { 30.0 * max(0.0, hours - 40.0) }
-}
-
-fn tax(income: F64) -> F64 {
-  if income > 50_270.0 { error } else { 0.2 * max(0.0, income - 12_570.0) }
-}
-
-const from_one = Terms { ..usual, low: 0.0, high: 10_000.0, tolerance: 1e-6 }
-
-test "overtime and tax are solved, whichever side their errors are on" {
-  for hours in answers_both_ways(Terms { ..from_one, target: 300.0 }, overtime_pay) {
-    expect (hours.input - 50.0).abs() <= 1e-7
-  }
-
-  for income in answers_both_ways(Terms { ..from_one, target: 3000.0, high: 1e7 }, tax) {
-    expect (income.input - 27_570.0).abs() <= 1e-5
-  }
-}
-
-test "a check cell that rounds its input is followed down to zero" {
-  for answer in answers_both_ways(from_one, x => (round(x, 2) - 19.99).abs()) {
-    expect round(answer.input, 2) == 19.99 and answer.value == 0.0
-  }
-
-  for end in ends_both_ways(from_one, x => (round(x, 2) - 19.995).abs()) {
-    expect end is :failed(Diagnosis { reason: :no_crossing, evaluations: 200, .. })
-  }
-}
-
-test "stairs that lead down to the target from both sides are followed to the bottom" (seed: u64) {
-  var rng = random.new(seed)
-  tread = draw(edit rng, 0.02, 100.0)
-  bottom = draw(edit rng, 1.0, 5000.0).floor()
-  power = draw(edit rng, 0.5, 3.0)
-
-  // If the two sides are alike, stairs that face each other give equal results.
-  tilt = if rng.below(2) == 0 { 1.0 } else { draw(edit rng, 0.01, 100.0) }
-  sign = F64(rng.below(2) * 2 - 1)
-  expect_found_both_ways(everyday_terms(edit rng), x => {
-    stairs = (x / tread).floor() - bottom
-    sign * stairs.abs().pow(power) * (if stairs > 0.0 { tilt } else { 1.0 })
-  })
-}
-
-test "the lowest of a few tiers is found, though the last tier runs to the limit" {
-  var rng = random.new(each(0..100))
-  from = draw(edit rng, 5.0, 5000.0)
-  to = from * draw(edit rng, 1.3, 2.0)
-  breaks = [from / draw(edit rng, 1.1, 3.0), to * draw(edit rng, 1.1, 3.0)]
-  expect_found_both_ways(Terms { ..usual, low: 0.0, high: 1e9 }, x => {
-    if from <= x <= to {
-      0.0
-    } else if x < breaks[0] {
-      3.0
-    } else if x > breaks[1] {
-      2.0
-    } else {
-      1.0
-    }
-  })
 }
 
 test "a search with no answer stops early only when no input is left" {

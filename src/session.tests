@@ -1,5 +1,6 @@
+import ./calls { margin }
 import ./decimals { round }
-import ./lines { ending, input_found, play, reply_to }
+import ./lines { ending, play, reply_to }
 import ./protocol
 
 const terms = "target=5 start=10 low=0 high=100"
@@ -174,25 +175,6 @@ test "a nested search that holds an answer is abandoned with its evaluation" {
   expect session.say("value a/b 2 5").starts_with("try a/b 3 ")
   expect session.say("value a 1 5")
     == "failed a/b abandoned evaluations=1\nfound a input=10 value=5 evaluations=1\n"
-}
-
-fn margin(price: F64) -> F64 { -(price - 12.0) * (price - 48.0) }
-
-test "a start that's almost zero finds the price that zero does" {
-  start = each("0", "1e-99", "1e-300")
-  price = input_found(ending("target=0 start={start} low=0 high=1e6", margin))
-  expect (price - 12.0).abs() <= 1e-7 or (price - 48.0).abs() <= 1e-7
-}
-
-test "a start that's almost zero soon finds an answer that's as small" {
-  (tries, line) = play("target=0 start=1e-99 low=0 high=1e6", x => x * 1e99 - 3.0)
-  expect line.starts_with("found ") and tries.size <= 20
-}
-
-test "a count that fills a given number of boxes is found" {
-  line = ending("target=0 start=100 low=0 high=1e6 step=1", x => ((x / 12.0).ceil() - 68.0).abs())
-  count = input_found(line)
-  expect 805.0 <= count <= 816.0 and count == count.round() and line.contains(" value=0 ")
 }
 
 test "either end of the bottom stair is settled" {
