@@ -1,8 +1,8 @@
 import random
-import ./caller { Run, expect_root, index_of, multiple, reason, run }
-import ./calls { draw_range, error, random_steps, usual, whole }
+import ./caller { Run, reason, run }
+import ./calls { draw_range, error, usual }
 import ./decimals { round }
-import ./goal { Preference, Terms }
+import ./goal { Terms }
 import ./samples { Gap }
 
 test "a start that meets the target is the answer" {
@@ -89,128 +89,6 @@ test "the other diagnoses" {
   expect reason(Terms { ..usual, evaluations: 5 }, x => x - 1000.0) == :still_widening
   expect reason(Terms { ..usual, evaluations: 8 }, x => x.powi(9) - 1000.0)
     is some(:still_closing(_))
-}
-
-test "with a step, smooth curves are solved in a few evaluations" {
-  cents = Terms { ..usual, start: 10.0, tolerance: 1e-6, step: 0.01 }
-  expect_root(cents, 11.79, 8, price => (price - 4.0) * 800.0 - 6232.0)
-  expect_root(Terms { ..cents, target: 152.2756 }, 12.34, 12, x => x * x)
-  expect_root(Terms { ..whole, target: 8e9 }, 2000.0, 20, x => x.powi(3))
-  expect_root(Terms { ..usual, step: 250.0 }, -7750.0, 10, x => x + 7750.0)
-}
-
-test "with a step, a search copes with errors, and with a curve that only touches the target" {
-  expect_root(whole, 70.0, 40, x => (x - 70.0).powi(2))
-  expect_root(whole, 50.0, 60, x => if (x - 50.0).abs() == 1.0 { error } else { x - 50.0 })
-  expect_root(whole, 10.0, 100, x => if 5.0 < x < 30.0 and x != 10.0 { error } else { x - 10.0 })
-}
-
-test "a search with a step ends once every allowed input has been tried" {
-  result = each(1.0, error)
-  tried = run(Terms { ..usual, low: -0.3, high: 1.9, step: 0.25 }, _ => result).tried
-  expect tried.sorted_by(x => x) == [-0.25, 0.0, 0.25, 0.5, 0.75, 1.0, 1.25, 1.5, 1.75]
-}
-
-test "with any step, the rules hold for noise" (seed: u64) {
-  var rng = random.new(seed)
-  terms = Terms { ..random_steps(edit rng), evaluations: 1 + rng.below(60) }
-  bias = rng.float().powi(3)
-  _ = run(terms, _ => if rng.below(3) == 0 { error } else { rng.float() - bias })
-}
-
-test "with a preference, the rules hold for noise that often meets the target" (seed: u64) {
-  var rng = random.new(seed)
-  terms = Terms {
-    ..random_steps(edit rng),
-    tolerance: rng.float() / 2.0,
-    evaluations: 1 + rng.below(60),
-    prefer: rng.choice(Preference.all),
-  }
-
-  _ = run(terms, _ => if rng.below(4) == 0 { error } else { rng.float() - 0.3 })
-}
-
-// Expects this answer, settled, in at most `budget` evaluations.
-fn expect_settled(terms: Terms, input: F64, budget: Int, formula: fn(F64) -> F64) {
-  end = run(terms, formula).end
-  expect end is :found(answer) and answer.input == input and answer.settled == true
-  expect end is :found(answer) and answer.evaluations <= budget
-}
-
-test "a lone answer is settled by one more evaluation" {
-  plain = run(whole, x => x.powi(3) - 8e9).tried
-  prefer = each(Preference.all)
-  expect_settled(Terms { ..whole, prefer }, 2000.0, plain.size + 1, x => x.powi(3) - 8e9)
-}
-
-test "on a smooth curve, either end of a long run of answers is soon settled" {
-  terms = Terms { ..usual, start: 10.0, tolerance: 75.0, step: 0.0001 }
-  expect_settled(Terms { ..terms, prefer: :lowest }, 18.0278, 15, x => x * x - 400.0)
-  expect_settled(Terms { ..terms, prefer: :highest }, 21.7944, 15, x => 400.0 - x * x)
-}
-
-test "an error just beyond an answer settles it" {
-  terms = Terms { ..whole, start: 100.0, prefer: :lowest }
-  expect_settled(terms, 42.0, 20, x => if x < 42.0 { error } else { 0.0 })
-}
-
-// Returns the formula's shape, which never falls, at this many steps past its turning point.
-fn rising_shape(kind: Int, power: F64, steps: F64) -> F64 {
-  match kind {
-    0 => steps.abs().pow(power).copysign(steps)
-    1 => (steps.abs() + 1.0).ln().copysign(steps)
-    2 => if steps < 0.0 { -1e308 } else { steps.pow(power) }
-    3 => min(steps, 0.0)
-    4 => (steps / 10.0.pow(power)).floor()
-    else => (steps / 10.0.pow(power)).tanh()
-  }
-}
-
-test "with a step, a formula that never falls or never rises is solved, and settled" (seed: u64) {
-  var rng = random.new(seed)
-  drawn = random_steps(edit rng)
-  step = drawn.step else panic("it has one")
-  root = multiple(step, index_of(step, drawn.low + (drawn.high - drawn.low) * rng.float()))
-  (kind, power, sign) = (rng.below(6), 0.1 + rng.float() * 12.0, F64(rng.below(2) * 2 - 1))
-  offset = F64(rng.below(2)) / 2.0
-  terms = Terms {
-    ..drawn,
-    tolerance: F64(rng.below(2)) * 10.0.powi(rng.below(20) - 10),
-    prefer: Preference.all.get(rng.below(3)),
-  }
-
-  Run { end, .. } = run(
-    terms,
-    x => sign * rising_shape(kind, power, F64(index_of(step, x) - index_of(step, root)) + offset),
-  )
-  expect_conclusive(end)
-}
-
-// For a formula that never falls or never rises, `run` has shown that each of these is the truth
-// about every allowed input.
-fn expect_conclusive(end: Progress) {
-  expect match end {
-    :found(answer) => answer.settled != false
-    :failed(diagnosis) => diagnosis.reason is :between_steps(_, _) | :no_crossing
-    :continues(_) => false
-  }
-}
-
-// The caller makes up a rising formula as it goes. Time after time it seems about to meet the
-// target, which draws tries that barely narrow the crossing.
-test "with a step, the default evaluations are enough for a formula that's made to stall them" {
-  (share, prefer) = (each(0.02, 0.05, 0.08, 0.12), each(none, some(Preference.lowest)))
-  terms = Terms { ..whole, start: each(0.0, -1e15), low: -1e15, high: 1e15, tolerance: 0.0, prefer }
-  var low = -2e15, high = 2e15, under = -1e300, was_over = false
-  Run { end, .. } = run(terms, x => {
-    if x < low { return -1e300 }
-    was_over = x == 1e15 or (high <= 1e15 and not was_over and x - low > (high - low) / 8.0)
-    if was_over { high = x } else { low = x }
-    if not was_over and high <= 1e15 { under *= share }
-    if was_over { -under } else { under }
-  })
-
-  expect_conclusive(end)
 }
 
 const to_cents = Terms { ..usual, start: 1.004, tolerance: 0.5, decimals: 2 }

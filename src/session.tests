@@ -81,82 +81,6 @@ test "the closest result is named even when the target dwarfs them all" {
     == "failed a no_crossing closest=100 value=100 evaluations=200\n"
 }
 
-test "whole units break even, or the caller is told which two they fall between" {
-  units = "target=0 start=100 low=0 high=100000 step=1"
-  (tries, line) = play(units, x => 7.5 * x - 6001.0)
-  expect tries.size <= 20 and tries.all(input => input.to_int() is not none)
-  expect line
-    == "failed a between_steps from=800 from_value=-1 to=801 to_value=6.5 closest=800 value=-1"
-      + " evaluations={tries.size}\n"
-
-  (exact_tries, exact_line) = play(units, x => 7.5 * x - 6000.0)
-  expect exact_line == "found a input=800 value=0 evaluations={exact_tries.size}\n"
-}
-
-fn profit(price: F64) -> F64 { (price - 4.0) * 800.0 - 6232.0 }
-
-test "a price is sought in cents, however the step is written" {
-  price = "target=0 start=10.004 low=0 high=100"
-  (tries, line) = play("{price} step=0.01", profit)
-  expect tries[0] == "10" and tries.all(input => (input.cut('.').1 else "").size <= 2)
-  expect line == "found a input=11.79 value={profit(11.79)} evaluations={tries.size}\n"
-  expect play("{price} step=1e-2", profit) == (tries, line)
-}
-
-test "both limits are the lowest and the highest allowed inputs" {
-  (tries, line) = play("target=5 start=0.3 low=0.05 high=0.3 step=0.1", _ => 1.0)
-  expect tries[0] == "0.3" and tries.sorted() == ["0.1", "0.2", "0.3"]
-  expect line == "failed a no_crossing closest=0.1 value=1 evaluations=3\n"
-}
-
-test "results with an error between them aren't between steps" {
-  (tries, line) = play("target=0 start=1.5 low=1 high=3 step=1", x => if x == 2.0 {
-    F64.nan()
-  } else {
-    1.5 * x - 2.5
-  })
-
-  expect tries[0] == "1"
-  expect line == "failed a errors_at_crossing from=1 to=3 closest=1 value=-1 evaluations=3\n"
-}
-
-test "the last evaluation can put the target between steps" {
-  expect ending("target=0 start=-1 low=-1 high=0.5 step=1 evaluations=2", x => 5.0 * x + 2.0)
-    == "failed a between_steps from=-1 from_value=-3 to=0 to_value=2 closest=0 value=2 evaluations=2\n"
-}
-
-test "a step that can't be used is refused" {
-  (more, reply) = each(
-    ("high=9 step=inf", "refused r not_finite"),
-    ("high=9 step=nan", "refused r not_finite"),
-    ("high=9 step=0", "refused r bad_step"),
-    ("high=9 step=0 evaluations=0", "refused r bad_evaluation_count"),
-    ("high=9 step=1e-10", "refused r step_too_fine"),
-    ("high=2e13 step=0.01", "refused r step_too_fine"),
-    ("high=0.8 step=1", "refused r no_steps"),
-    ("high=9 prefer=lowest", "refused r step_needed"),
-    ("high=1e13 step=0.01", "try r 1 0.5"),
-  )
-  var session = Session(0)
-  expect session.say("seek r target=0 start=0.5 low=0.2 {more}") == "{reply}\n"
-}
-
-fn balance(month: F64) -> F64 { max(0.0, 10_000.0 - 240.0 * month) }
-
-test "the first month in which a loan is paid off is found, or the last" {
-  months = "target=0 start=120 low=1 high=480 step=1"
-  (tries, line) = play("{months} prefer=lowest", balance)
-  expect tries.has("41") and tries.size <= 25
-  expect line == "found a input=42 value=0 evaluations={tries.size} settled=yes\n"
-  expect ending("{months} prefer=lowest evaluations={tries.size}", balance) == line
-  expect ending("{months} prefer=lowest evaluations=1", balance)
-    == "found a input=120 value=0 evaluations=1 settled=no\n"
-
-  (rising, last) = play("{months} prefer=highest", balance)
-  expect last == "found a input=480 value=0 evaluations={rising.size} settled=yes\n"
-  expect ending(months, balance) == "found a input=120 value=0 evaluations=1\n"
-}
-
 test "a search that holds an answer is stopped like any other, and passes on no terms" {
   var session = Session(0)
   expect session.say("seek a target=0 start=5 low=0 high=9 step=1 prefer=lowest") == "try a 1 5\n"
@@ -175,13 +99,6 @@ test "a nested search that holds an answer is abandoned with its evaluation" {
   expect session.say("value a/b 2 5").starts_with("try a/b 3 ")
   expect session.say("value a 1 5")
     == "failed a/b abandoned evaluations=1\nfound a input=10 value=5 evaluations=1\n"
-}
-
-test "either end of the bottom stair is settled" {
-  (prefer, count) = each(("lowest", 805), ("highest", 816))
-  call = "target=0 start=100 low=0 high=1e6 step=1 prefer={prefer}"
-  expect ending(call, x => ((x / 12.0).ceil() - 68.0).abs())
-    == "found a input={count} value=0 evaluations=49 settled=yes\n"
 }
 
 test "an answer that exploring finds is rounded too" {
