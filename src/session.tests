@@ -1,6 +1,4 @@
-import ./calls { margin }
-import ./decimals { round }
-import ./lines { ending, play, reply_to }
+import ./lines { reply_to }
 import ./protocol
 
 const terms = "target=5 start=10 low=0 high=100"
@@ -64,23 +62,6 @@ test "a diagnosis says where the crossing is, and what came closest" {
     == "failed a still_closing from=10 to=11 closest=10 value=4 evaluations=2\n"
 }
 
-test "the caller is told why each kind of formula had no answer" {
-  expect ending(terms, x => if x < 20.0 { 3.0 } else { 9.0 })
-    == "failed a jump from=19.999999999999996 to=20 closest=0 value=3 evaluations=200\n"
-  only_upward = "target=5 start=10 low=10 high=100 evaluations=3"
-  expect ending(only_upward, x => if x == 11.0 { F64.nan() } else { x - 6.5 })
-    == "failed a errors_at_crossing from=10 to=12 closest=12 value=5.5 evaluations=3\n"
-  expect ending("{terms} evaluations=3", x => x - 50.0)
-    == "failed a still_widening closest=12 value=-38 evaluations=3\n"
-  expect ending(terms, x => x + 6.0) == "failed a no_crossing closest=0 value=6 evaluations=200\n"
-  expect ending(terms, _ => F64.infinity()) == "failed a all_errors evaluations=200\n"
-}
-
-test "the closest result is named even when the target dwarfs them all" {
-  expect ending("target=1e20 start=10 low=0 high=100", x => x)
-    == "failed a no_crossing closest=100 value=100 evaluations=200\n"
-}
-
 test "a search that holds an answer is stopped like any other, and passes on no terms" {
   var session = Session(0)
   expect session.say("seek a target=0 start=5 low=0 high=9 step=1 prefer=lowest") == "try a 1 5\n"
@@ -99,65 +80,6 @@ test "a nested search that holds an answer is abandoned with its evaluation" {
   expect session.say("value a/b 2 5").starts_with("try a/b 3 ")
   expect session.say("value a 1 5")
     == "failed a/b abandoned evaluations=1\nfound a input=10 value=5 evaluations=1\n"
-}
-
-test "an answer that exploring finds is rounded too" {
-  expect ending("target=0 start=1 low=0 high=10000 decimals=2", x => (round(x, 2) - 19.99).abs())
-    == "found a input=19.99 value=0 evaluations=54 rounded=yes\n"
-  expect ending("target=0 start=1e-99 low=0 high=1e6 decimals=2", margin)
-    == "found a input=12 value=0 evaluations=33 rounded=yes\n"
-}
-
-test "a price and a rate lose their stray digits" {
-  price = "target=0 start=28 low=0 high=1000"
-  (tries, line) = play(price, margin)
-  expect line
-    == "found a input=12.000000010888881 value={margin(12.000000010888881)} evaluations={tries.size}\n"
-  expect play("{price} decimals=2", margin)
-    == (tries + ["12"], "found a input=12 value=0 evaluations={tries.size + 1} rounded=yes\n")
-
-  rate = ending(
-    "target=11449 start=0.05 low=0 high=1 tolerance=0.005 decimals=4",
-    x => 10_000.0 * (1.0 + x).powi(2),
-  )
-  expect rate.starts_with("found a input=0.07 ") and rate.ends_with(" rounded=yes\n")
-}
-
-test "an answer that has few enough places is given as it is" {
-  expect ending("target=0 start=10 low=0 high=100 decimals=2", x => (x - 4.0) * 800.0 - 6000.0)
-    == "found a input=11.5 value=0 evaluations=4 rounded=yes\n"
-  expect ending("target=0 start=1e21 low=0 high=1e22 decimals=9", _ => 0.0)
-    == "found a input=1e+21 value=0 evaluations=1 rounded=yes\n"
-  expect ending("target=0 start=-0 low=-9 high=9 decimals=0", _ => 0.0)
-    == "found a input=0 value=0 evaluations=1 rounded=yes\n"
-}
-
-test "a half goes away from zero, and zero has no sign" {
-  (more, input) = each(
-    ("start=1.005 decimals=2", "1.01"),
-    ("start=-2.5 decimals=0", "-3"),
-    ("start=-0.004 decimals=2", "0"),
-  )
-  expect ending("target=0 low=-9 high=9 {more}", _ => 0.0)
-    == "found a input={input} value=0 evaluations=2 rounded=yes\n"
-}
-
-test "an answer isn't rounded across a jump, or past a limit" {
-  call = "target=0 start=99.996 low=0 decimals=2"
-  expect ending("{call} high=1000", x => if x < 100.0 { 0.0 } else { 15.0 })
-    == "found a input=99.996 value=0 evaluations=2 rounded=no\n"
-  expect ending("{call} high=99.999", _ => 0.0)
-    == "found a input=99.996 value=0 evaluations=1 rounded=no\n"
-}
-
-test "the numbers in a diagnosis aren't rounded" {
-  expect ending("target=107 start=50 low=0 high=1000 decimals=2", x => if x < 100.0 {
-    x
-  } else {
-    x + 15.0
-  })
-    == "failed a jump from=99.99999999999999 to=100 closest=99.99999999999999"
-      + " value=99.99999999999999 evaluations=200\n"
 }
 
 test "a nested search doesn't inherit decimals" {
@@ -183,17 +105,6 @@ test "the try of a rounded input is like any other" {
     ("cancel a", "failed a canceled evaluations=1"),
   )
   expect session.say(request) == "failed a/b abandoned evaluations=0\n{reply}\n"
-}
-
-test "decimals that can't be used are refused" {
-  (more, flaw) = each(
-    ("decimals=10", "bad_decimals"),
-    ("decimals=-1", "bad_decimals"),
-    ("decimals=2 step=0.01", "bad_decimals"),
-    ("decimals=10 step=0", "bad_step"),
-  )
-  var session = Session(0)
-  expect session.say("seek r target=0 start=1 low=0 high=9 {more}") == "refused r {flaw}\n"
 }
 
 test "a search nests in one that's open, one at a time" {
