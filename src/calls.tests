@@ -13,6 +13,7 @@ pub const usual = Terms {
 
 pub const unlimited = Terms { ..usual, low: F64.min_value(), high: F64.max_value() }
 
+// A search in whole units.
 pub const whole = Terms { ..usual, step: 1.0 }
 
 // In the tests, a NaN stands for any error of the formula's.

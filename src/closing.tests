@@ -56,7 +56,7 @@ test "a rising curve of any shape is solved within 80 evaluations" {
   expect end is :found(answer) and answer.evaluations <= 80
 }
 
-test "an error at the very root is stepped around" {
+test "an error at the very root is worked around" {
   expect_root(usual, 5.0, 15, x => if (x - 5.0).abs() < 1e-12 { error } else { x - 5.0 })
 }
 

@@ -80,7 +80,7 @@ test "a jump across the target is never an answer, and is located exactly" {
     == :jump(Gap { low: at.nextafter(-1e6), high: at })
 }
 
-test "rounding that steps over the target is a jump" {
+test "rounding that skips the target is a jump" {
   expect reason(Terms { ..usual, target: 10.005 }, x => (x * 3.0).round_to(2)) is some(:jump(gap))
     and gap.low.is_near(3.335, 1e-9)
 }

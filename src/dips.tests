@@ -11,7 +11,7 @@ test "a curve that only touches the target is solved" {
   expect_root(Terms { ..usual, tolerance: 1e-6 }, 7.0, 150, x => (x - 7.0).abs())
 }
 
-test "two crossings that widening stepped over are found" {
+test "two crossings that widening passed over are found" {
   // There's a profit only at prices from 49 to 51.
   end = run(usual, price => 1.0 - (price - 50.0).powi(2)).end
   expect end is :found(answer) and (answer.input - 50.0).abs().is_near(1.0, 1e-6)

@@ -3,6 +3,8 @@ import tasks
 import server/scenarios { checkpoint, close, send_sigterm, wait, write_bytes }
 import ./lines { input_found, play_through }
 
+const terms = "target=0 start=1 low=0 high=9"
+
 fn with_server(scenario: fn()) {
   scenarios.run(main, settings: ["--listen", "127.0.0.1:8090"], scenario)
 }
@@ -10,6 +12,10 @@ fn with_server(scenario: fn()) {
 // Sends text on the named connection, which stays open, and returns what arrives within a second.
 fn send(connection: Str, text: Str) -> Text {
   write_bytes(connection, text, 1s).bytes().utf8_lossy()
+}
+
+fn first_ticket(replies: Str) -> Int {
+  replies.words().get(2)?.to_int() else panic("no ticket: {replies}")
 }
 
 // Sends a line that has to get a `try` of this input, and returns the ticket.
@@ -20,27 +26,50 @@ fn ticket_for(connection: Str, line: Str, input: Str) -> Int {
   ticket
 }
 
-fn first_ticket(replies: Str) -> Int {
-  replies.words().get(2)?.to_int() else panic("no ticket: {replies}")
-}
-
 // Starts a search on the usual terms, and returns its ticket.
 fn open_search(connection: Str, name: Str) -> Int {
   ticket_for(connection, "seek {name} {terms}", "1")
 }
 
+// Returns the inner search's ticket.
+fn open_nested_searches() -> Int {
+  _ = open_search("a", "p")
+  open_search("a", "p/q")
+}
+
+fn expect_closed_by(cause: Str, last_input: Str) {
+  reply = write_bytes("a", last_input, 1s)
+  expect reply.bytes().utf8_lossy()
+    == "failed p/q {cause} evaluations=0\nfailed p {cause} evaluations=0\nbye {cause}\n"
+  expect reply.is_closed()
+}
+
+// A scene's own connections read as they write, so these tests use a plain socket.
+fn connect() -> net.Conn {
+  :ok(socket) = Net.connect("127.0.0.1", 8090) else panic("can't connect")
+  socket
+}
+
+// Returns all that arrives until a silent second, and whether the connection is still open then.
+fn read_replies(socket: net.Conn) -> (Text, Bool) {
+  var bytes = List<u8>()
+  loop {
+    outcome = tasks.limit_waits(1s, () => Net.read(socket, edit bytes, 1 << 20))
+    if outcome is not :ok(_) { return (bytes.utf8_lossy(), outcome is :timed_out) }
+  }
+}
+
+// Returns calls that are each as long as a line may be.
+fn longest_calls(count: Int) -> Text {
+  List.filled_by(count, i => "seek {i.zero_pad(1024)} {terms}".pad_end(2048) + "\n").join("")
+}
+
+// ---- Lines and results
+
 test "a call with impossible terms is refused, and the connection stays open" with scenarios {
   with_server(() => {
     expect send("a", "seek p target=0 start=5 low=0 high=1\n") == "refused p start_outside_limits\n"
     _ = ticket_for("a", "seek p target=0 start=1 low=0 high=1", "1")
-  })
-}
-
-test "a bad line closes the connection" with scenarios {
-  with_server(() => {
-    reply = write_bytes("a", "hello\nseek p target=0 start=1 low=0 high=1\n", 1s)
-    expect reply.bytes() == "bye bad_line\n"
-    expect reply.is_closed()
   })
 }
 
@@ -52,16 +81,32 @@ test "tabs, extra spaces and a carriage return are just white space" with scenar
   })
 }
 
-test "a wrong ticket is ignored if it fits in 64 bits, and is a bad line if it doesn't"
-    with scenarios {
+test "a bad line closes the connection" with scenarios {
   with_server(() => {
-    _ = open_search("a", "a")
-    for ticket in ["-1", "0", "9223372036854775807"] {
-      expect send("a", "value a {ticket} 0\n") == "ignored a\n"
-    }
+    reply = write_bytes("a", "hello\nseek p target=0 start=1 low=0 high=1\n", 1s)
+    expect reply.bytes() == "bye bad_line\n"
+    expect reply.is_closed()
+  })
+}
 
-    expect send("a", "value a 9223372036854775808 0\n")
-      == "failed a bad_line evaluations=0\nbye bad_line\n"
+test "a bad or overlong line ends each search with a diagnosis" with scenarios {
+  line = each("value p\n", "seek r {terms} decimals=2.5\n", "x".repeat(2049) + "\n")
+  with_server(() => {
+    _ = open_nested_searches()
+    expect_closed_by("bad_line", line)
+  })
+}
+
+// The caller may have been about to send 0.5.
+test "a result that's cut off by a disconnect isn't taken" with scenarios {
+  with_server(() => {
+    socket = connect()
+    expect Net.write(socket, "seek p {terms}\n") is :sent
+    ticket = first_ticket(read_replies(socket).0)
+    expect Net.write(socket, "value p {ticket} 0") is :sent
+    Net.shutdown(socket)
+    expect read_replies(socket)
+      == ("failed p disconnected evaluations=0\nbye disconnected\n", false)
   })
 }
 
@@ -125,14 +170,18 @@ test "a cell's error at the rounded input leaves the answer in full, and a cance
   })
 }
 
-test "callers that use the same name at the same time have their own searches" with scenarios {
-  with_server(() => {
-    endings = simulate(only: [], () => tasks.map_index(3, i => {
-      ticket = ticket_for("caller-{i}", "seek p target={i} start={i} low=0 high=9", "{i}")
-      send("caller-{i}", "value p {ticket} {i}\n")
-    }))
+// ---- Tickets
 
-    expect endings == List.filled_by(3, i => "found p input={i} value={i} evaluations=1\n")
+test "a wrong ticket is ignored if it fits in 64 bits, and is a bad line if it doesn't"
+    with scenarios {
+  with_server(() => {
+    _ = open_search("a", "a")
+    for ticket in ["-1", "0", "9223372036854775807"] {
+      expect send("a", "value a {ticket} 0\n") == "ignored a\n"
+    }
+
+    expect send("a", "value a 9223372036854775808 0\n")
+      == "failed a bad_line evaluations=0\nbye bad_line\n"
   })
 }
 
@@ -214,6 +263,19 @@ test "a search takes no result but the one that it's waiting for, from any conne
   })
 }
 
+// ---- Several searches at once
+
+test "callers that use the same name at the same time have their own searches" with scenarios {
+  with_server(() => {
+    endings = simulate(only: [], () => tasks.map_index(3, i => {
+      ticket = ticket_for("caller-{i}", "seek p target={i} start={i} low=0 high=9", "{i}")
+      send("caller-{i}", "value p {ticket} {i}\n")
+    }))
+
+    expect endings == List.filled_by(3, i => "found p input={i} value={i} evaluations=1\n")
+  })
+}
+
 // Runs a search to its answer, and returns the input that it found.
 fn solve(connection: Str, name: Str, target: F64, formula: fn(F64) -> F64) -> F64 {
   call = "target={target} start=1 low=0 high=1000"
@@ -229,28 +291,7 @@ test "an evaluation runs a search of its own, on the same connection or another"
   })
 }
 
-const terms = "target=0 start=1 low=0 high=9"
-
-// Returns the inner search's ticket.
-fn open_nested_searches() -> Int {
-  _ = open_search("a", "p")
-  open_search("a", "p/q")
-}
-
-fn expect_closed_by(cause: Str, last_input: Str) {
-  reply = write_bytes("a", last_input, 1s)
-  expect reply.bytes().utf8_lossy()
-    == "failed p/q {cause} evaluations=0\nfailed p {cause} evaluations=0\nbye {cause}\n"
-  expect reply.is_closed()
-}
-
-test "a bad or overlong line ends each search with a diagnosis" with scenarios {
-  line = each("value p\n", "seek r {terms} decimals=2.5\n", "x".repeat(2049) + "\n")
-  with_server(() => {
-    _ = open_nested_searches()
-    expect_closed_by("bad_line", line)
-  })
-}
+// ---- Silence
 
 test "ten silent minutes end each search with a diagnosis, and a ping puts that off"
     with scenarios {
@@ -265,83 +306,41 @@ test "ten silent minutes end each search with a diagnosis, and a ping puts that 
   })
 }
 
-test "a shutdown ends each search with a diagnosis, without waiting for the caller" with scenarios {
-  with_server(() => {
-    _ = open_nested_searches()
-    since = checkpoint()
-    send_sigterm()
-    expect since.exit_codes() == [0]
-    expect checkpoint().at - since.at < 3000
-    expect_closed_by("shutdown", "")
-  })
-}
-
-test "a shutdown doesn't wait for the rest of a line" with scenarios {
+test "ten silent minutes in mid-line end each search with a diagnosis" with scenarios {
   with_server(() => {
     ticket = open_nested_searches()
     expect send("a", "value p/q {ticket} 0") == ""
-    since = checkpoint()
-    send_sigterm()
-    expect checkpoint().at - since.at < 1000
-    expect_closed_by("shutdown", "")
+    wait(9m)
+    expect send("a", "") == ""
+    wait(1m)
+    expect_closed_by("timed_out", "")
   })
 }
+
+test "silence counts from a caller's last bytes, even in mid-line or with replies backed up"
+    with scenarios {
+  (calls, unfinished) = (each(1, 200), each("", "pi"))
+  with_server(() => {
+    socket = connect()
+    expect Net.write(socket, longest_calls(calls) + unfinished) is :sent
+    wait(9m)
+    expect Net.write(socket, "ping\n"[unfinished.size..] + unfinished) is :sent
+    wait(30s)
+    expect read_replies(socket).0.ends_with("pong\n")
+    wait(9m)
+    expect read_replies(socket) == ("", true)
+    wait(2m)
+    expect read_replies(socket).0.ends_with("bye timed_out\n")
+  })
+}
+
+// ---- Callers that send ahead, or stop reading
 
 test "a caller that sends a thousand long calls before it reads isn't blocked" with scenarios {
   with_server(() => {
     calls = List.filled_by(1000, i => "seek {i.zero_pad(1024)} {terms}\n")
     expect send("a", calls.join("")).count("try ") == 1000
   })
-}
-
-// The real main has as many slots as the machine allows, so test/full.py fills that one.
-fn main_with_two_slots() -> u8 {
-  _ = listener.serve(
-    "127.0.0.1",
-    8090,
-    listener.Options { ..talk.options, max_connections: 2 },
-    _ => {},
-    connection => talk.handle_connection(edit connection),
-    talk.send_goodbye,
-  )
-  0
-}
-
-test "a full server turns a new caller away at once, and open searches go on" with scenarios {
-  pause = each(0s, 9m)
-  scenarios.run(main_with_two_slots, () => {
-    _ = open_search("a", "p")
-    ticket = open_search("b", "p")
-    wait(pause)
-    reply = write_bytes("c", "seek inner {terms}\n", 10ms)
-    expect reply.bytes() == "bye server_full\n" and reply.is_closed()
-
-    _ = open_search("a", "p/q")
-    expect send("b", "value p {ticket} 0\n") == "found p input=1 value=0 evaluations=1\n"
-    close("b")
-    wait(1s)
-    _ = open_search("d", "inner")
-  })
-}
-
-// A scene's own connections read as they write, so these tests use a plain socket.
-fn connect() -> net.Conn {
-  :ok(socket) = Net.connect("127.0.0.1", 8090) else panic("can't connect")
-  socket
-}
-
-// Returns all that arrives until a silent second, and whether the connection is still open then.
-fn read_replies(socket: net.Conn) -> (Text, Bool) {
-  var bytes = List<u8>()
-  loop {
-    outcome = tasks.limit_waits(1s, () => Net.read(socket, edit bytes, 1 << 20))
-    if outcome is not :ok(_) { return (bytes.utf8_lossy(), outcome is :timed_out) }
-  }
-}
-
-// Returns calls that are each as long as a line may be.
-fn longest_calls(count: Int) -> Text {
-  List.filled_by(count, i => "seek {i.zero_pad(1024)} {terms}".pad_end(2048) + "\n").join("")
 }
 
 test "a caller may send 2 MB ahead, and leave the replies unread for under ten minutes"
@@ -354,6 +353,12 @@ test "a caller may send 2 MB ahead, and leave the replies unread for under ten m
     first = first_ticket(replies)
     expect is_open
     expect replies == List.filled_by(1000, i => "try {i.zero_pad(1024)} {first + i} 1\n").join("")
+  })
+}
+
+test "a caller that's much more than 2 MB ahead has to wait" with scenarios {
+  with_server(() => {
+    expect tasks.limit_waits(30s, () => Net.write(connect(), longest_calls(1500))) is :timed_out
   })
 }
 
@@ -384,12 +389,6 @@ test "a pause of under ten minutes costs no reply, however many are unread" with
   })
 }
 
-test "a caller that's much more than 2 MB ahead has to wait" with scenarios {
-  with_server(() => {
-    expect tasks.limit_waits(30s, () => Net.write(connect(), longest_calls(1500))) is :timed_out
-  })
-}
-
 test "a caller that reads nothing for ten minutes is disconnected, and holds up no other"
     with scenarios {
   with_server(() => {
@@ -401,6 +400,49 @@ test "a caller that reads nothing for ten minutes is disconnected, and holds up 
     (replies, is_open) = read_replies(socket)
     expect not is_open and not replies.contains("bye")
     expect send("other", "value p {ticket} 0\n") == "found p input=1 value=0 evaluations=1\n"
+  })
+}
+
+// ---- Shutdowns
+
+test "a shutdown ends each search with a diagnosis, without waiting for the caller" with scenarios {
+  with_server(() => {
+    _ = open_nested_searches()
+    since = checkpoint()
+    send_sigterm()
+    expect since.exit_codes() == [0]
+    expect checkpoint().at - since.at < 3000
+    expect_closed_by("shutdown", "")
+  })
+}
+
+test "a shutdown doesn't wait for the rest of a line" with scenarios {
+  with_server(() => {
+    ticket = open_nested_searches()
+    expect send("a", "value p/q {ticket} 0") == ""
+    since = checkpoint()
+    send_sigterm()
+    expect checkpoint().at - since.at < 1000
+    expect_closed_by("shutdown", "")
+  })
+}
+
+// With 200 calls, the replies back up, and requests are still waiting when the shutdown begins.
+test "a shutdown ends every search at once, however far ahead its caller is" with scenarios {
+  (calls, unfinished) = (each(1, 200), each("", "p", "seek last {terms}"))
+  with_server(() => {
+    socket = connect()
+    expect Net.write(socket, longest_calls(calls) + unfinished) is :sent
+    wait(1s)
+    (_, (replies, is_open)) = tasks.all(send_sigterm, () => {
+      wait(100ms)
+      read_replies(socket)
+    })
+
+    started = replies.count("try ")
+    expect not is_open and replies.ends_with("bye shutdown\n")
+    expect replies.count(" shutdown evaluations=0\n") == started
+    expect 1 <= started < 200
   })
 }
 
@@ -454,35 +496,35 @@ test "a shutdown takes at most four seconds, whatever a caller was doing" with s
   })
 }
 
-// With 200 calls, the replies back up, and requests are still waiting when the shutdown begins.
-test "a shutdown ends every search at once, however far ahead its caller is" with scenarios {
-  (calls, unfinished) = (each(1, 200), each("", "p", "seek last {terms}"))
-  with_server(() => {
-    socket = connect()
-    expect Net.write(socket, longest_calls(calls) + unfinished) is :sent
-    wait(1s)
-    (_, (replies, is_open)) = tasks.all(send_sigterm, () => {
-      wait(100ms)
-      read_replies(socket)
-    })
+// ---- A full server
 
-    started = replies.count("try ")
-    expect not is_open and replies.ends_with("bye shutdown\n")
-    expect replies.count(" shutdown evaluations=0\n") == started
-    expect 1 <= started < 200
-  })
+// The real main has as many slots as the machine allows, so test/full.py fills that one.
+fn main_with_two_slots() -> u8 {
+  _ = listener.serve(
+    "127.0.0.1",
+    8090,
+    listener.Options { ..talk.options, max_connections: 2 },
+    _ => {},
+    connection => talk.handle_connection(edit connection),
+    talk.send_goodbye,
+  )
+  0
 }
 
-// The caller may have been about to send 0.5.
-test "a result that's cut off by a disconnect isn't taken" with scenarios {
-  with_server(() => {
-    socket = connect()
-    expect Net.write(socket, "seek p {terms}\n") is :sent
-    ticket = first_ticket(read_replies(socket).0)
-    expect Net.write(socket, "value p {ticket} 0") is :sent
-    Net.shutdown(socket)
-    expect read_replies(socket)
-      == ("failed p disconnected evaluations=0\nbye disconnected\n", false)
+test "a full server turns a new caller away at once, and open searches go on" with scenarios {
+  pause = each(0s, 9m)
+  scenarios.run(main_with_two_slots, () => {
+    _ = open_search("a", "p")
+    ticket = open_search("b", "p")
+    wait(pause)
+    reply = write_bytes("c", "seek inner {terms}\n", 10ms)
+    expect reply.bytes() == "bye server_full\n" and reply.is_closed()
+
+    _ = open_search("a", "p/q")
+    expect send("b", "value p {ticket} 0\n") == "found p input=1 value=0 evaluations=1\n"
+    close("b")
+    wait(1s)
+    _ = open_search("d", "inner")
   })
 }
 
@@ -496,33 +538,5 @@ test "a caller that hasn't finished a first line gives way on a full server" wit
     expect send("b", "ping\n") == "pong\n"
     expect not read_replies(socket).1
     expect send("a", "value p {ticket} 0\n") == "found p input=1 value=0 evaluations=1\n"
-  })
-}
-
-test "ten silent minutes in mid-line end each search with a diagnosis" with scenarios {
-  with_server(() => {
-    ticket = open_nested_searches()
-    expect send("a", "value p/q {ticket} 0") == ""
-    wait(9m)
-    expect send("a", "") == ""
-    wait(1m)
-    expect_closed_by("timed_out", "")
-  })
-}
-
-test "silence counts from a caller's last bytes, even in mid-line or with replies backed up"
-    with scenarios {
-  (calls, unfinished) = (each(1, 200), each("", "pi"))
-  with_server(() => {
-    socket = connect()
-    expect Net.write(socket, longest_calls(calls) + unfinished) is :sent
-    wait(9m)
-    expect Net.write(socket, "ping\n"[unfinished.size..] + unfinished) is :sent
-    wait(30s)
-    expect read_replies(socket).0.ends_with("pong\n")
-    wait(9m)
-    expect read_replies(socket) == ("", true)
-    wait(2m)
-    expect read_replies(socket).0.ends_with("bye timed_out\n")
   })
 }

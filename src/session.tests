@@ -62,51 +62,6 @@ test "a diagnosis says where the crossing is, and what came closest" {
     == "failed a still_closing from=10 to=11 closest=10 value=4 evaluations=2\n"
 }
 
-test "a search that holds an answer is stopped like any other, and passes on no terms" {
-  var session = Session(0)
-  expect session.say("seek a target=0 start=5 low=0 high=9 step=1 prefer=lowest") == "try a 1 5\n"
-  expect session.say("value a 1 0").starts_with("try a 2 ")
-  expect session.say("seek a/b target=0 start=0.5 low=0 high=1") == "try a/b 3 0.5\n"
-  expect protocol.lines(session.endings(:shutdown))
-    == "failed a/b shutdown evaluations=0\nfailed a shutdown evaluations=1\n"
-  expect session.say("cancel a")
-    == "failed a/b abandoned evaluations=0\nfailed a canceled evaluations=1\n"
-}
-
-test "a nested search that holds an answer is abandoned with its evaluation" {
-  var session = Session(0)
-  _ = session.say("seek a {terms}")
-  _ = session.say("seek a/b {terms} step=1 prefer=highest")
-  expect session.say("value a/b 2 5").starts_with("try a/b 3 ")
-  expect session.say("value a 1 5")
-    == "failed a/b abandoned evaluations=1\nfound a input=10 value=5 evaluations=1\n"
-}
-
-test "a nested search doesn't inherit decimals" {
-  var session = Session(0)
-  expect session.say("seek a target=0 start=5 low=0 high=9 decimals=0") == "try a 1 5\n"
-  expect session.say("seek a/b target=0 start=0.25 low=0 high=1") == "try a/b 2 0.25\n"
-  expect session.say("value a/b 2 0") == "found a/b input=0.25 value=0 evaluations=1\n"
-  expect session.say("value a 1 0") == "found a input=5 value=0 evaluations=1 rounded=yes\n"
-}
-
-test "the try of a rounded input is like any other" {
-  var session = Session(0)
-  _ = session.say("seek a target=0 start=5.25 low=0 high=9 decimals=0")
-  expect session.say("value a 1 0") == "try a 2 5\n"
-  expect session.say("value a 1 0") == "ignored a\n"
-  expect session.say("seek a/b {terms}") == "try a/b 3 10\n"
-  expect protocol.lines(session.endings(:shutdown))
-    == "failed a/b shutdown evaluations=0\nfailed a shutdown evaluations=1\n"
-
-  (request, reply) = each(
-    ("value a 2 0", "found a input=5 value=0 evaluations=2 rounded=yes"),
-    ("error a 2", "found a input=5.25 value=0 evaluations=2 rounded=no"),
-    ("cancel a", "failed a canceled evaluations=1"),
-  )
-  expect session.say(request) == "failed a/b abandoned evaluations=0\n{reply}\n"
-}
-
 test "a search nests in one that's open, one at a time" {
   var session = Session(0)
   expect session.say("seek a/b {terms}") == "refused a/b no_parent\n"
@@ -151,6 +106,51 @@ test "on a full connection, every search can still nest to the full depth" {
 
   expect session.say("seek s0{"/n".repeat(16)} {terms}").ends_with(" too_deep\n")
   expect session.say("seek extra {terms}") == "refused extra busy\n"
+}
+
+test "a search that holds an answer is stopped like any other, and passes on no terms" {
+  var session = Session(0)
+  expect session.say("seek a target=0 start=5 low=0 high=9 step=1 prefer=lowest") == "try a 1 5\n"
+  expect session.say("value a 1 0").starts_with("try a 2 ")
+  expect session.say("seek a/b target=0 start=0.5 low=0 high=1") == "try a/b 3 0.5\n"
+  expect protocol.lines(session.endings(:shutdown))
+    == "failed a/b shutdown evaluations=0\nfailed a shutdown evaluations=1\n"
+  expect session.say("cancel a")
+    == "failed a/b abandoned evaluations=0\nfailed a canceled evaluations=1\n"
+}
+
+test "a nested search that holds an answer is abandoned with its evaluation" {
+  var session = Session(0)
+  _ = session.say("seek a {terms}")
+  _ = session.say("seek a/b {terms} step=1 prefer=highest")
+  expect session.say("value a/b 2 5").starts_with("try a/b 3 ")
+  expect session.say("value a 1 5")
+    == "failed a/b abandoned evaluations=1\nfound a input=10 value=5 evaluations=1\n"
+}
+
+test "a nested search doesn't inherit decimals" {
+  var session = Session(0)
+  expect session.say("seek a target=0 start=5 low=0 high=9 decimals=0") == "try a 1 5\n"
+  expect session.say("seek a/b target=0 start=0.25 low=0 high=1") == "try a/b 2 0.25\n"
+  expect session.say("value a/b 2 0") == "found a/b input=0.25 value=0 evaluations=1\n"
+  expect session.say("value a 1 0") == "found a input=5 value=0 evaluations=1 rounded=yes\n"
+}
+
+test "the try of a rounded input is like any other" {
+  var session = Session(0)
+  _ = session.say("seek a target=0 start=5.25 low=0 high=9 decimals=0")
+  expect session.say("value a 1 0") == "try a 2 5\n"
+  expect session.say("value a 1 0") == "ignored a\n"
+  expect session.say("seek a/b {terms}") == "try a/b 3 10\n"
+  expect protocol.lines(session.endings(:shutdown))
+    == "failed a/b shutdown evaluations=0\nfailed a shutdown evaluations=1\n"
+
+  (request, reply) = each(
+    ("value a 2 0", "found a input=5 value=0 evaluations=2 rounded=yes"),
+    ("error a 2", "found a input=5.25 value=0 evaluations=2 rounded=no"),
+    ("cancel a", "failed a canceled evaluations=1"),
+  )
+  expect session.say(request) == "failed a/b abandoned evaluations=0\n{reply}\n"
 }
 
 // With few names and results, random moves often meet.
