@@ -25,6 +25,4 @@ These are the ones that neither SPEC.md nor README.md gives.
 - These aren't requests, so they close the connection: an empty line, an unknown or repeated term, and a name that has an empty part or is too long, even if it's a nested search's. Nor is a result whose ticket isn't a 64-bit whole number with white space or the line's end after it.
 - A last line with no newline isn't a request, since it may have been cut off.
 - A shutdown ends open searches at once, and doesn't wait for them to finish. Requests that it hasn't handled by then get no reply. A caller that has stopped reading delays it by at most four seconds, and may find its last line cut off.
-- A caller may send about 2 MB of requests ahead of the replies that it has read. While replies are backed up, it's disconnected if it reads nothing for ten minutes, whatever it sends. Its system may report reading only every 360 KB or so, so one that reads less than that in ten minutes is cut off too, even if it's still answering.
 - No diagnosis can be sent if the connection is reset, or is ended because the caller has stopped reading.
-- Callers have no share of memory set aside for them, so a few large connections can get another reset.
