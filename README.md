@@ -2,7 +2,7 @@
 
 This is a TCP server that finds the input that gives a wanted result, such as the price that breaks even. It's for a product, such as a spreadsheet, that keeps its formulas to itself. You name a target, a start and limits. The server sends you inputs to try, and you send back their results, until it has an answer or can say why it has none.
 
-It's proved that an answer is always an input that you evaluated within your tolerance, that a search keeps to your limits and your count of evaluations, and that nested searches never wait for each other. That a search finds an answer when there is one is only tested, and some can be missed. [What's proved](#whats-proved) and [What's only tested](#whats-only-tested) have the details.
+It's proved that an answer is always an input that you evaluated within your tolerance, that a search keeps to your limits and your count of evaluations, and that a nested search never has to wait for room to start. That a search finds an answer when there is one is only tested, and some can be missed. [What's proved](#whats-proved) and [What's only tested](#whats-only-tested) have the details.
 
 ## A first search
 Build the server and start it, from the top of this project.
@@ -237,7 +237,7 @@ Run `stet test` as you work. A change has to pass `stet prove --thorough`, and t
 | goal | It checks a call's terms, and turns them into a search's goal. |
 | search | It records each result, and decides whether the search goes on. |
 | answer, diagnosis | They describe the two ways in which a search ends by itself. |
-| strategy | It chooses the next input while there's no answer, by asking the next four. |
+| strategy | It chooses the next input while there's no answer, with the help of the five modules below. |
 | widening | It moves outward from the start, until both limits have been tried. |
 | closing | It narrows a crossing that has been trapped. |
 | exploring | It covers the range between the inputs that have been tried. |
