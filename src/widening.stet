@@ -27,12 +27,8 @@ pub fn above(goal: Goal, highest: F64) -> F64? {
   }
 
   if highest == goal.high { return none }
-  between.nearest_if_inside(
-    goal.grid,
-    highest,
-    goal.high,
-    goal.start + next_distance(goal, highest - goal.start),
-  ) else goal.high
+  guess = goal.start + next_distance(goal, highest - goal.start)
+  between.nearest_if_inside(goal.grid, highest, goal.high, guess) else goal.high
 }
 
 pub fn below(goal: Goal, lowest: F64) -> F64? {
@@ -44,12 +40,8 @@ pub fn below(goal: Goal, lowest: F64) -> F64? {
   }
 
   if lowest == goal.low { return none }
-  between.nearest_if_inside(
-    goal.grid,
-    goal.low,
-    lowest,
-    goal.start - next_distance(goal, goal.start - lowest),
-  ) else goal.low
+  guess = goal.start - next_distance(goal, goal.start - lowest)
+  between.nearest_if_inside(goal.grid, goal.low, lowest, guess) else goal.low
 }
 
 // Follows the end that's nearer the target. In a tie, the two sides take turns.
